@@ -1,0 +1,78 @@
+// A shard takes ads until it's sealed. Their space comes back only when it's dropped whole.
+import ./ads { Ad, AdId }
+import ./handoff { Input, Slot }
+
+pub type Percent = Int where 0 <= it <= 100
+pub type Capacity = Int where it >= 1
+pub type MoveReason = renewed | survivor
+
+pub type Shard {
+  pub readonly capacity: Capacity,
+  pub readonly threshold: Percent,
+  pub readonly sealed_at: Moment? = none,
+  pub readonly slots: Map<AdId, Slot> = Map(),  // one for every ad that it ever took
+  pub readonly transfers: Set<AdId> = Set(),
+  pub readonly held: Int = 0,
+  pub readonly kilobytes: Int = 0,
+}
+  claim @held == @slots.values().count(slot => slot.holds_ad())
+  claim every ad: AdId {
+    @transfers.has(ad) == (@slots.get(ad) else :vacant).is_in_transfer()
+  }
+  claim @slots.size < @capacity or (@slots.size == @capacity and @sealed_at is not none)
+
+pub fn Shard.new(capacity: Capacity, threshold: Percent) -> Shard { Shard { capacity, threshold } }
+
+pub fn Shard.slot(self, ad: AdId) -> Slot { @slots.get(ad) else :vacant }
+
+pub fn Shard.is_open(self) -> Bool { @sealed_at is none }
+
+pub fn Shard.seal(edit self, now: Moment) {
+  if @is_open() { @sealed_at = now }
+}
+
+// Why this ad should go to a newer shard, or none if it should stay.
+pub fn Shard.move_reason(self, ad: Ad) -> MoveReason? {
+  sealed_at = try @sealed_at
+  if ad.listed_at > sealed_at { return :renewed }
+  if 100 * @held < @threshold * @slots.size { :survivor } else { none }
+}
+
+// The only way to change a slot. A move that has no reason does nothing.
+pub fn Shard.apply(edit self, id: AdId, input: Input, now: Moment) {
+  claim @slot(id) == (old self).slot(id).after(input, (old self).is_open(), now)
+    or (input is :move_to(_) and @slot(id) == (old self).slot(id))
+  claim every other: AdId { other == id or @slot(other) == (old self).slot(other) }
+  claim (old self).is_open() or @sealed_at == old @sealed_at
+
+  // An ad leaves only if it was renewed after the seal, or the live share is below the threshold.
+  claim if (old self).slot(id) is :live(ad) and @slot(id) is :leaving(_, _) {
+    @sealed_at is some(sealed_at)
+      and (ad.listed_at > sealed_at
+        or 100 * @slots.values().count(slot => slot.holds_ad()) < @threshold * @slots.size)
+  }
+
+  before = @slot(id)
+  if input is :move_to(_) and before is :live(ad) and @move_reason(ad) is none { return }
+  after = before.after(input, @is_open(), now)
+  if after == before { return }
+
+  @slots[id] = after
+  if before.holds_ad() { @held -= 1 }
+  if after.holds_ad() { @held += 1 }
+  if after.is_in_transfer() { @transfers.add(id) } else { @transfers.swap_remove(id) }
+  if after is :arriving(ad, _) {
+    @kilobytes += ad.kilobytes
+    if @slots.size == @capacity { @sealed_at = now }
+  }
+}
+
+pub fn Shard.can_be_dropped(self) -> Bool {
+  claim if result {
+    not @is_open() and every ad: AdId { @slot(ad) is :vacant | :moved | :sold(_) | :expired }
+  }
+
+  claim result or @is_open() or @slots.values().any(slot => slot.holds_ad())
+
+  not @is_open() and @held == 0
+}
