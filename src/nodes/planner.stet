@@ -1,0 +1,96 @@
+// Decides when a posting period begins, how many shards it has, and which servers host them.
+import ./ids { NodeId }
+import ./plan { Plan }
+import ./shard { Capacity, Percent }
+
+// One server makes every plan, so no two plans can disagree about a period.
+pub const planning_server: NodeId = 1
+
+// A period ends when it's this full. The rest is room for ads that come while the news spreads.
+const fill_percent = 80
+
+// A backlog arrives all at once, and would look like enormous traffic without this limit.
+const max_growth = 4
+
+// A server that has sent no report for this long is given no new shards.
+const max_silence = 3h
+
+pub data Policy { servers: Int, capacity: Capacity, threshold: Percent, period_length: Duration }
+
+pub data Load {
+  server: NodeId,
+  measured_at: Moment,
+  period: Int,
+  filled: Int,  // ads taken by this server's shards of that period
+  writes: Int,  // ads taken or changed in the last day, in any of its shards
+}
+
+pub type Cause = start | filled | aged
+pub data Opening { plan: Plan, cause: Cause, ads_per_day: Int? }
+
+pub type Planner {
+  policy: Policy,
+  pub readonly plan: Plan,
+  opened_at: Moment,
+  loads: Map<NodeId, Load> = Map(),
+}
+
+// With no traffic to go by, each server gets one shard. Every node starts out knowing this plan.
+pub fn Policy.first_plan(self) -> Plan { Plan { period: 1, hosts: @server_ids() } }
+
+pub fn Policy.server_ids(self) -> List<NodeId> { List.filled_by(@servers, at => at + 1) }
+
+pub fn Planner.new(policy: Policy, now: Moment) -> Planner {
+  Planner { policy, plan: policy.first_plan(), opened_at: now }
+}
+
+// The plan is on disk, but the reports aren't.
+pub fn Planner.crash(edit self) { @loads.clear() }
+
+// Takes in a server's report, and opens the next period if that's due.
+pub fn Planner.hear(edit self, load: Load, now: Moment) -> Opening? {
+  if now - load.measured_at > max_silence { return none }
+  if @loads.get(load.server) is some(known) and known.measured_at > load.measured_at { return none }
+  @loads[load.server] = load
+
+  loads = @loads.values()
+  filled = loads.filter(each => each.period == @plan.period).sum(each => each.filled)
+  age = now - @opened_at
+  cause = try @cause_to_open(filled, age)
+
+  minutes = max(age / 1m, 1)
+  expected = filled * (@policy.period_length / 1m) / minutes
+  count = shard_count(expected, @policy.capacity, @plan.hosts.size)
+  ads_per_day = filled * (24h / 1m) / minutes
+  reachable = loads.filter(each => now - each.measured_at <= max_silence)
+  @plan = Plan { period: @plan.period + 1, hosts: choose_hosts(reachable, count, ads_per_day) }
+  @opened_at = now
+  Opening { plan: @plan, cause, ads_per_day }
+}
+
+fn Planner.cause_to_open(self, filled: Int, age: Duration) -> Cause? {
+  if 100 * filled >= fill_percent * @policy.capacity * @plan.hosts.size { return :filled }
+  if age >= @policy.period_length { :aged } else { none }
+}
+
+// The fewest shards that would last a whole period.
+fn shard_count(expected_ads: Int, capacity: Capacity, previous_count: Int) -> Int {
+  claim 1 <= result <= 4 * previous_count
+  claim 80 * capacity * result >= 100 * expected_ads or result == 4 * previous_count
+  claim 80 * capacity * (result - 1) < 100 * expected_ads or result == 1
+
+  (100 * expected_ads).ceil_div(fill_percent * capacity).clamp(1, max_growth * previous_count)
+}
+
+// Gives each shard to the quietest server, counting the traffic that its new shards will bring.
+fn choose_hosts(take loads: List<Load>, count: Int, ads_per_day: Int) -> List<NodeId> {
+  var hosts = List<NodeId>()
+  for _ in 0..count {
+    quietest = loads.find_min_by(load => (load.writes, load.server))
+      else panic("the server that just reported is reachable")
+    hosts.push(loads[quietest].server)
+    loads[quietest].writes += max(ads_per_day / count, 1)
+  }
+
+  hosts
+}

@@ -1,0 +1,60 @@
+import ./samples { at }
+
+fn three_servers() -> Planner {
+  Planner(Policy { servers: 3, capacity: 100, threshold: 25, period_length: 96h }, at(0s))
+}
+
+fn Planner.report(
+  edit self,
+  server: NodeId,
+  time: Duration,
+  filled: Int,
+  writes: Int = 0,
+) -> Opening? {
+  @hear(Load { server, measured_at: at(time), period: 1, filled, writes }, at(time))
+}
+
+test "shards that fill in half a period are followed by twice as many, on the quieter servers" {
+  var planner = three_servers()
+  expect planner.report(1, 48h, 80, writes: 500) is none
+  expect planner.report(2, 48h, 80, writes: 50) is none
+  expect planner.report(3, 48h, 79, writes: 10) is none
+  expect planner.report(3, 48h, 80, writes: 10) == Opening {
+    plan: Plan { period: 2, hosts: [3, 3, 2, 3, 2, 3] },
+    cause: :filled,
+    ads_per_day: 120,
+  }
+
+  // The old period's ads don't count against the new one.
+  expect planner.report(1, 49h, 1000) is none
+}
+
+test "a period with no traffic is followed by one shard" {
+  var planner = three_servers()
+  expect planner.report(2, 95h, 0) is none
+  expect planner.report(2, 96h, 0)
+    == Opening { plan: Plan { period: 2, hosts: [2] }, cause: :aged, ads_per_day: 0 }
+}
+
+test "a silent server gets no shard" {
+  var planner = three_servers()
+  _ = planner.report(1, 90h, 0)
+  expect planner.report(2, 96h, 90, writes: 500)?.plan == Plan { period: 2, hosts: [2, 2] }
+}
+
+test "a burst at the first instant only quadruples the shards" {
+  var planner = three_servers()
+  for server in 1..=3 { _ = planner.report(server, 0s, 100) }
+  expect planner.plan.hosts.size == 12
+}
+
+test "an overtaken report doesn't replace a newer one" {
+  var planner = three_servers()
+  _ = planner.report(1, 48h, 100)
+  _ = planner.hear(
+    Load { server: 1, measured_at: at(47h), period: 1, filled: 0, writes: 0 },
+    at(48h),
+  )
+  _ = planner.report(2, 48h, 100)
+  expect planner.report(3, 48h, 40)?.cause == :filled
+}
