@@ -1,0 +1,111 @@
+// A search that neither misses nor repeats an ad that's moving.
+//
+// Asking each server once would miss an ad if its target were read before the move and its source
+// after. So a search first collects a mark from every server, and only then reads them all. Each
+// answers with the ads that it holds, and those that have left it since its mark. Between the last
+// mark and the first read every live ad was on some server, so that server reports it.
+import ./ads { Ad, AdId, Query }
+import ./ids { NodeId }
+
+// How long a server remembers an ad that left it. A search that needs more starts another round.
+const departure_memory = 24h
+
+// How many ads had ever left a server.
+pub type Mark = Int
+
+pub type Request = mark | scan(round: Int, query: Query, since: Mark)
+
+pub type Reply =
+  | marked(Mark)
+  | found(round: Int, ads: List<Ad>)
+  | forgotten(round: Int, fresh: Mark)
+
+data Departure { ad: Ad, left_at: Moment }
+
+// A server's side of a search. The mark is on disk, and the ads are only in memory.
+pub type Departures { pub readonly mark: Mark = 0, recent: Deque<Departure> = Deque() }
+
+pub fn Departures.new() -> Departures { Departures {} }
+
+pub fn Departures.add(edit self, ad: Ad, now: Moment) {
+  @mark += 1
+  @recent.push_back(Departure { ad, left_at: now })
+}
+
+pub fn Departures.trim(edit self, now: Moment) {
+  @recent.retain(departure => now - departure.left_at <= departure_memory)
+}
+
+pub fn Departures.crash(edit self) { @recent.clear() }
+
+// Returns none if any of them have been forgotten.
+pub fn Departures.since(self, mark: Mark) -> List<Ad>? {
+  count = @mark - mark
+  if count > @recent.size { return none }
+  List.filled_by(count, at => @recent[@recent.size - count + at].ad)
+}
+
+// The front end's side.
+pub type Search {
+  query: Query,
+  servers: List<NodeId>,
+  waiting_for: Set<NodeId>,
+  round: Int = 0,  // Round 0 collects the marks.
+  marks: Map<NodeId, Mark> = Map(),
+  found: Map<AdId, Ad> = Map(),
+}
+  claim every id, ad in @found { ad.id == id }
+
+pub fn Search.new(query: Query, servers: [NodeId]) -> Search {
+  Search { query, servers, waiting_for: Set.of(servers) }
+}
+
+// The requests that haven't been answered. It's safe to send them any number of times.
+pub fn Search.requests(self) -> List<(NodeId, Request)> {
+  @waiting_for.map(server => {
+    (server, if @round == 0 { Request.mark } else { Request.scan(@round, @query, @marks[server]) })
+  })
+}
+
+pub type Progress = waiting | next_round | finished
+
+pub fn Search.hear(edit self, server: NodeId, reply: Reply) -> Progress {
+  if not @waiting_for.has(server) { return :waiting }
+  match reply {
+    :marked(mark) if @round == 0 => {
+      @marks[server] = mark
+      @waiting_for.swap_remove(server)
+      if @waiting_for.is_empty() { @start_round() } else { :waiting }
+    }
+    :found(round, ads) if round == @round => {
+      for ad in ads { @keep_newest(ad) }
+      @waiting_for.swap_remove(server)
+      if @waiting_for.is_empty() { :finished } else { :waiting }
+    }
+    // Every read has to come after every mark, so a fresh mark means reading everyone again.
+    :forgotten(round, fresh) if round == @round => {
+      @marks[server] = fresh
+      @start_round()
+    }
+    else => :waiting
+  }
+}
+
+fn Search.start_round(edit self) -> Progress {
+  @round += 1
+  @waiting_for = Set.of(@servers)
+  @found.clear()
+  :next_round
+}
+
+fn Search.keep_newest(edit self, ad: Ad) {
+  if @found.get(ad.id) is some(known) and known.revision >= ad.revision { return }
+  @found[ad.id] = ad
+}
+
+pub fn Search.results(self) -> List<Ad> {
+  // No ad is shown twice.
+  claim every i in 0..result.size, j in 0..i { result[i].id != result[j].id }
+
+  @found.values()
+}
