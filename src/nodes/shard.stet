@@ -25,6 +25,11 @@ pub fn Shard.new(capacity: Capacity, threshold: Percent) -> Shard { Shard { capa
 
 pub fn Shard.slot(self, ad: AdId) -> Slot { @slots.get(ad) else :vacant }
 
+// This includes ads that are arriving or leaving.
+pub fn Shard.ads(self, is_wanted: fn(Ad) -> Bool) -> List<Ad> {
+  @slots.filter_map((_, slot) => if slot.ad() is some(ad) and is_wanted(ad) { ad } else { none })
+}
+
 pub fn Shard.is_open(self) -> Bool { @sealed_at is none }
 
 pub fn Shard.seal(edit self, now: Moment) {

@@ -1,0 +1,72 @@
+import ./handoff { Signal }
+import ./ids { inbox }
+import ./samples { any_car, at, car, newer, older, sale }
+
+const policy = Policy { servers: 2, capacity: 10, threshold: 25, period_length: 96h }
+const second_plan = Message.plan(Plan { period: 2, hosts: [2] })
+
+fn started(id: NodeId) -> Server {
+  var out = Outbox {}
+  Server(id, policy, at(0s), edit out)
+}
+
+fn signal(from: ShardId, to: ShardId, signal: Signal) -> Message {
+  :transfer(Transfer { ad: 1, from, to, signal })
+}
+
+// Returns what the server sends in response.
+fn Server.given(edit self, message: Message, time: Duration = 1h) -> List<Message> {
+  var out = Outbox {}
+  @receive(message, at(time), edit out)
+  out.messages.map(sent => sent.1)
+}
+
+fn Server.swept(edit self, time: Duration) -> List<Message> {
+  var out = Outbox {}
+  @sweep(at(time), edit out)
+  out.messages.map(sent => sent.1)
+}
+
+test "an offer that overtakes its plan is neither taken nor refused" {
+  var server = started(2)
+  offer = signal(older, newer, :offer(car(1)))
+  expect server.given(offer).is_empty()
+
+  _ = server.given(second_plan)
+  expect server.given(offer) == [signal(newer, older, :accepted)]
+}
+
+test "a move that's delayed past a sale, a drop, a crash and its own plan brings nothing back" {
+  var server = started(2)
+  offer = signal(older, newer, :offer(car(1)))
+  for message in [second_plan, offer, signal(older, newer, :released)] { _ = server.given(message) }
+  expect server.given(:change(sale(1))) == [:confirmed(sale(1))]
+  expect server.given(offer).is_empty()
+
+  _ = server.given(:plan(Plan { period: 3, hosts: [1] }))
+  _ = server.swept(2h)
+  server.crash()
+  _ = server.given(second_plan, 3h)
+  expect server.given(offer, 3h) == [signal(newer, older, :refused)]
+  expect server.store.shards.is_empty()
+}
+
+test "a search still finds an ad that left after its mark, though the shard has been dropped" {
+  var server = started(1)
+  _ = server.given(signal(inbox, older, :offer(car(1))))
+  _ = server.given(signal(inbox, older, :released))
+  _ = server.given(second_plan)
+  _ = server.given(:change(Change { ad: 1, revision: 1, action: :renew }), 2h)
+  expect server.answer(:mark, at(2h)) == :marked(0)
+
+  renewed = Ad { ..car(1), listed_at: at(2h), revision: 1 }
+  expect server.swept(3h).has(signal(older, newer, :offer(renewed)))
+  expect server.given(signal(newer, older, :accepted), 3h) == [signal(older, newer, :released)]
+  _ = server.swept(4h)
+  expect server.store.shards.is_empty()
+  expect server.answer(:scan(1, any_car, 0), at(4h)) == :found(1, [renewed])
+  expect server.answer(:scan(1, any_car, 1), at(4h)) == :found(1, [])
+
+  server.crash()
+  expect server.answer(:scan(1, any_car, 0), at(5h)) == :forgotten(1, 1)
+}
