@@ -1,0 +1,136 @@
+// The front end, which carries out what sellers and buyers ask by sending messages until they're
+// answered.
+import ./ads { Action, Ad, AdId, Change, Query }
+import ./handoff { Slot }
+import ./ids { NodeId, inbox }
+import ./messages { Message, Outbox, SearchId, Transfer }
+import ./plan { Router }
+import ./planner { Policy }
+import ./search { Reply, Search }
+
+const max_retry_gap = 1h
+
+pub type Command = post(Ad) | change(ad: AdId, lifetime: Duration, action: Action) | search(Query)
+
+// One ad's unconfirmed changes. Only the first is sent, so that they take effect in order.
+data Backlog { changes: List<Change>, lifetime: Duration, first_sent_at: Moment, retry_at: Moment }
+
+pub type Front {
+  servers: List<NodeId>,
+  router: Router = Router(),
+  pub readonly posts: Map<AdId, Slot> = Map(),  // the inbox
+  backlogs: Map<AdId, Backlog> = Map(),
+  pub readonly searches: Map<SearchId, Search> = Map(),
+  last_revision: Int = 0,
+  last_search: SearchId = 0,
+}
+
+pub fn Front.new(policy: Policy) -> Front {
+  var front = Front { servers: policy.server_ids() }
+  front.router.learn(policy.first_plan())
+  front
+}
+
+pub fn Front.submit(edit self, command: Command, now: Moment, edit out: Outbox) {
+  match command {
+    :post(ad) => {
+      @posts[ad.id] = :live(ad)
+      @offer(ad.id, now, edit out)
+    }
+    :change(ad, lifetime, action) => {
+      @last_revision += 1
+      empty = Backlog { changes: [], lifetime, first_sent_at: now, retry_at: now }
+      edit backlog = @backlogs.get_or_insert(ad, empty)
+      backlog.changes.push(Change { ad, revision: @last_revision, action })
+      backlog.send(@servers, now, edit out)
+    }
+    :search(query) => {
+      @last_search += 1
+      @searches[@last_search] = Search(query, @servers)
+      out.note(:search_started(@last_search, query))
+      @ask(@last_search, edit out)
+    }
+  }
+}
+
+pub fn Front.receive(edit self, message: Message, now: Moment, edit out: Outbox) {
+  match message {
+    :transfer(transfer) => @receive_transfer(transfer, now, edit out)
+    :plan(plan) => @router.learn(plan)
+    :search_reply(search, server, reply) => @receive_reply(search, server, reply, edit out)
+    :confirmed(change) => if @backlogs.get(change.ad) is some(backlog)
+        and backlog.changes[0] == change {
+      @advance(change.ad, now, edit out)
+    }
+    :change(_) | :load(_) | :search_request(_, _) => panic("only servers are sent these")
+  }
+}
+
+// The timer, which repeats whatever hasn't been answered.
+pub fn Front.retry(edit self, now: Moment, edit out: Outbox) {
+  for ad in @posts.keys() { @offer(ad, now, edit out) }
+  for search, _ in @searches { @ask(search, edit out) }
+  for ad in @backlogs.filter_map((ad, backlog) => if now >= backlog.retry_at { ad } else { none }) {
+    // Nobody answers for an ad that's gone, and after a whole lifetime this one must be.
+    if now - @backlogs[ad].first_sent_at > @backlogs[ad].lifetime {
+      @advance(ad, now, edit out)
+    } else {
+      @backlogs[ad].send(@servers, now, edit out)
+    }
+  }
+}
+
+pub fn Front.is_idle(self) -> Bool {
+  @posts.is_empty() and @backlogs.is_empty() and @searches.is_empty()
+}
+
+fn Front.offer(edit self, ad: AdId, now: Moment, edit out: Outbox) {
+  edit slot = @posts[ad]
+  if slot is :live(_) and @router.next_target(inbox) is some(target) {
+    slot = slot.after(:move_to(target), is_open: false, now)
+  }
+
+  out.remind(inbox, ad, slot)
+}
+
+fn Front.receive_transfer(edit self, transfer: Transfer, now: Moment, edit out: Outbox) {
+  if transfer.signal is :refused { @router.avoid(transfer.from) }
+  before = @posts.get(transfer.ad) else :vacant
+  after = before.after(:signal(transfer.from, transfer.signal), is_open: false, now)
+  if after.holds_ad() { @posts[transfer.ad] = after } else { @posts.swap_remove(transfer.ad) }
+  out.reply(transfer, after)
+}
+
+fn Front.advance(edit self, ad: AdId, now: Moment, edit out: Outbox) {
+  edit backlog = @backlogs[ad]
+  backlog.changes.remove(0)
+  if backlog.changes.is_empty() {
+    @backlogs.swap_remove(ad)
+  } else {
+    backlog.first_sent_at = now
+    backlog.send(@servers, now, edit out)
+  }
+}
+
+fn Backlog.send(edit self, servers: [NodeId], now: Moment, edit out: Outbox) {
+  for server in servers { out.send(server, :change(@changes[0])) }
+  @retry_at = now + min(now - @first_sent_at, max_retry_gap)
+}
+
+fn Front.ask(self, id: SearchId, edit out: Outbox) {
+  for (server, request) in @searches[id].requests() {
+    out.send(server, :search_request(id, request))
+  }
+}
+
+fn Front.receive_reply(edit self, id: SearchId, server: NodeId, reply: Reply, edit out: Outbox) {
+  edit search = @searches.get(id) else return
+  match search.hear(server, reply) {
+    :waiting => {}
+    :next_round => @ask(id, edit out)
+    :finished => {
+      out.note(:search_finished(id, search.results()))
+      @searches.swap_remove(id)
+    }
+  }
+}
