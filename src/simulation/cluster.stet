@@ -1,0 +1,109 @@
+// Runs the nodes on a simulated clock: delivers their messages, fires their timers and crashes
+// them.
+import random { Rng }
+import /src/nodes/front { Command, Front }
+import /src/nodes/ids { NodeId, front_end }
+import /src/nodes/messages { Event, Message, Outbox }
+import /src/nodes/planner { Policy }
+import /src/nodes/server { Server }
+import ./dice { up_to }
+import ./network { Faults, Network }
+
+const retry_interval = 1m
+const sweep_interval = 1h
+
+// Something that's done to the cluster from outside.
+pub type Stimulus = command(Command) | crash(server: NodeId, downtime: Duration)
+
+type Task = outside(Stimulus) | deliver(to: NodeId, message: Message) | retry | sweep(NodeId)
+data Scheduled { at: Moment, order: Int, task: Task }
+
+pub type Cluster {
+  pub readonly front: Front,
+  pub readonly network: Network,
+  pub readonly servers: Map<NodeId, Server> = Map(),
+  pub readonly now: Moment = Moment.epoch(),
+  pub readonly crashes: Int = 0,
+  down_until: Map<NodeId, Moment> = Map(),
+  agenda: Heap<Scheduled> = Heap(),
+  scheduled_count: Int = 0,
+  events: List<(Moment, Event)> = [],
+}
+
+pub fn Cluster.new(policy: Policy, faults: Faults, take rng: Rng) -> Cluster {
+  first_sweeps = Map.of(policy.server_ids(), id => (id, up_to(edit rng, sweep_interval)))
+  var cluster = Cluster { front: Front(policy), network: Network(faults, rng) }, out = Outbox {}
+  start = cluster.now
+  for id, wait in first_sweeps {
+    cluster.servers[id] = Server(id, policy, start, edit out)
+    cluster.down_until[id] = start
+    cluster.add_task(start + wait, :sweep(id))
+  }
+
+  cluster.add_task(start + retry_interval, :retry)
+  cluster.dispatch(out)
+  cluster
+}
+
+pub fn Cluster.schedule(edit self, at: Moment, stimulus: Stimulus) {
+  require at >= @now
+
+  @add_task(at, :outside(stimulus))
+}
+
+// Returns what happened, in order.
+pub fn Cluster.run_for(edit self, duration: Duration) -> List<(Moment, Event)> {
+  end = @now + duration
+  while @agenda.peek() is some(first) and first.at < end {
+    next = @agenda.pop(is_earlier) else panic("it was just seen")
+    @now = next.at
+    var out = Outbox {}
+    @perform(next.task, edit out)
+    @dispatch(out)
+  }
+
+  @now = end
+  replace(edit @events, [])
+}
+
+fn Cluster.perform(edit self, task: Task, edit out: Outbox) {
+  match task {
+    :outside(:command(command)) => @front.submit(command, @now, edit out)
+    :outside(:crash(id, downtime)) => if @is_up(id) {
+      @servers[id].crash()
+      @down_until[id] = @now + downtime
+      @crashes += 1
+    }
+    :deliver(to, message) if to == front_end => @front.receive(message, @now, edit out)
+    :deliver(to, message) => if @is_up(to) { @servers[to].receive(message, @now, edit out) }
+    :retry => {
+      @front.retry(@now, edit out)
+      for id, server in @servers {
+        if @is_up(id) { server.retry(edit out) }
+      }
+
+      @add_task(@now + retry_interval, :retry)
+    }
+    :sweep(id) => {
+      if @is_up(id) { @servers[id].sweep(@now, edit out) }
+      @add_task(@now + sweep_interval, :sweep(id))
+    }
+  }
+}
+
+fn Cluster.is_up(self, server: NodeId) -> Bool { @now >= @down_until[server] }
+
+fn Cluster.dispatch(edit self, take out: Outbox) {
+  for event in take out.events { @events.push((@now, event)) }
+  for (to, message) in out.messages {
+    delays = @network.transmit()
+    for delay in delays { @add_task(@now + delay, :deliver(to, message)) }
+  }
+}
+
+fn Cluster.add_task(edit self, at: Moment, take task: Task) {
+  @scheduled_count += 1
+  @agenda.push(Scheduled { at, order: @scheduled_count, task }, is_earlier)
+}
+
+fn is_earlier(a: Scheduled, b: Scheduled) -> Bool { (a.at, a.order) < (b.at, b.order) }
