@@ -26,7 +26,7 @@ pub type Event =
   | stored(shard: ShardId, source: ShardId, ad: Ad)
   | changed(Change)
   | move_started(shard: ShardId, ad: AdId, reason: MoveReason)
-  | move_finished(shard: ShardId, reason: MoveReason)
+  | move_finished(shard: ShardId, ad: AdId, reason: MoveReason)
   | shard_opened(ShardId)
   | shard_sealed(ShardId)
   | shard_dropped(shard: ShardId, kilobytes: Int)

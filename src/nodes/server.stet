@@ -126,7 +126,7 @@ fn Server.apply(edit self, id: ShardId, ad: AdId, input: Input, now: Moment, edi
     (:live(moving), :leaving(_, _), _) => out.note(:move_started(id, ad, @move_reason(id, moving)))
     (:leaving(moved, _), :moved, _) => {
       @departures.add(moved, now)
-      out.note(:move_finished(id, @move_reason(id, moved)))
+      out.note(:move_finished(id, ad, @move_reason(id, moved)))
     }
     else => {}
   }

@@ -1,0 +1,152 @@
+// Checks a run against the spec, using one plain list of the live ads. It's written from the spec's
+// words and calls none of the nodes' rules, so that it doesn't share their mistakes.
+import /src/nodes/ads { Ad, AdId, Change, Query }
+import /src/nodes/ids { ShardId, inbox }
+import /src/nodes/messages { Event, SearchId }
+
+pub table Breach  | message: Str {
+  search_missed   | "a search missed it"
+  search_repeated | "a search showed it twice"
+  search_wrong    | "a search showed it though it was sold, expired, out of date or no match"
+  posted_twice    | "it was posted twice"
+  stale_move      | "a move brought back a sold or out-of-date copy"
+  stray_change    | "a change took effect twice, out of order or after the ad had ended"
+  dropped_live    | "its shard was dropped while it was live"
+  dropped_moving  | "a shard was dropped during its transfer"
+  emptied_early   | "it was moved out of a shard that wasn't below the threshold"
+}
+
+pub data Violation { at: Moment, ad: AdId, breach: Breach }
+
+data ShardRecord {
+  taken: Int = 0,
+  residents: Set<AdId> = Set(),  // taken, and not moved on
+  renewed: Set<AdId> = Set(),
+  moving: Set<AdId> = Set(),  // on their way in or out
+  is_thin: Bool = false,
+}
+
+data SearchRecord {
+  query: Query,
+  required: Set<AdId>,  // those that have matched ever since it started
+  allowed: Set<Ad>,     // every version that has matched since then
+}
+
+pub type Audit {
+  threshold: Int,
+  listings: Map<AdId, Ad> = Map(),    // the unsold ads, less some that have expired
+  homes: Map<AdId, ShardId> = Map(),  // the shard that last took each ad
+  shards: Map<ShardId, ShardRecord> = Map(),
+  searches: Map<SearchId, SearchRecord> = Map(),
+  pub readonly violations: List<Violation> = [],
+}
+
+pub fn Audit.new(threshold: Int) -> Audit { Audit { threshold } }
+
+pub fn Audit.observe(edit self, event: Event, now: Moment) {
+  match event {
+    :shard_opened(shard) => @shards[shard] = ShardRecord {}
+    :stored(shard, source, ad) => @check_stored(shard, source, ad, now)
+    :changed(change) => @check_change(change, now)
+    :move_started(shard, ad, _) => @check_move(shard, ad, now)
+    :move_finished(shard, ad, _) => @finish_move(shard, ad)
+    :shard_dropped(shard, _) => @check_drop(shard, now)
+    :search_started(search, query) => {
+      matching = @listings.filter((_, ad) => should_show(query, ad, now))
+      @searches[search] = SearchRecord {
+        query,
+        required: Set.of(matching.keys()),
+        allowed: Set.of(matching.values()),
+      }
+    }
+    :search_finished(search, ads) => @check_search(search, ads, now)
+    :period_opened(_) | :shard_sealed(_) => {}
+  }
+}
+
+// Forgets the expired ads, and returns the rest.
+pub fn Audit.take_stock(edit self, now: Moment) -> List<Ad> {
+  @listings.retain((_, ad) => is_current(ad, now))
+  @listings.values()
+}
+
+fn is_current(ad: Ad, now: Moment) -> Bool { now - ad.listed_at < ad.lifetime }
+
+fn should_show(query: Query, ad: Ad, now: Moment) -> Bool {
+  is_current(ad, now) and query.category == ad.category and query.max_price >= ad.price
+}
+
+fn Audit.is_live(self, id: AdId, now: Moment) -> Bool {
+  @listings.get(id) is some(ad) and is_current(ad, now)
+}
+
+fn Audit.flag(edit self, breach: Breach, ad: AdId, now: Moment) {
+  @violations.push(Violation { at: now, ad, breach })
+}
+
+fn Audit.check_stored(edit self, shard: ShardId, source: ShardId, ad: Ad, now: Moment) {
+  if source == inbox {
+    if @homes.has(ad.id) { @flag(:posted_twice, ad.id, now) } else { @listings[ad.id] = ad }
+  } else {
+    if is_current(ad, now) and @listings.get(ad.id) != ad { @flag(:stale_move, ad.id, now) }
+    for end in [source, shard] { @shards[end].moving.add(ad.id) }
+  }
+
+  @homes[ad.id] = shard
+  @shards[shard].taken += 1
+  @shards[shard].residents.add(ad.id)
+}
+
+fn Audit.check_change(edit self, change: Change, now: Moment) {
+  id = change.ad
+  if not @is_live(id, now) or @listings[id].revision >= change.revision {
+    @flag(:stray_change, id, now)
+    return
+  }
+
+  @listings[id].revision = change.revision
+  match change.action {
+    :reprice(price) => @listings[id].price = price
+    :sell => @listings.swap_remove(id)
+    :renew => {
+      @listings[id].listed_at = now
+      @shards[@homes[id]].renewed.add(id)
+    }
+  }
+}
+
+fn Audit.check_move(edit self, shard: ShardId, ad: AdId, now: Moment) {
+  record = @shards[shard]
+  if record.is_thin or record.renewed.has(ad) { return }
+  if 100 * record.residents.count(id => @is_live(id, now)) < @threshold * record.taken {
+    @shards[shard].is_thin = true
+  } else {
+    @flag(:emptied_early, ad, now)
+  }
+}
+
+fn Audit.finish_move(edit self, source: ShardId, ad: AdId) {
+  @shards[source].residents.swap_remove(ad)
+  for end in [source, @homes[ad]] { @shards[end].moving.swap_remove(ad) }
+}
+
+fn Audit.check_drop(edit self, shard: ShardId, now: Moment) {
+  record = replace(edit @shards[shard], ShardRecord {})
+  for ad in record.moving { @flag(:dropped_moving, ad, now) }
+  for ad in record.residents {
+    if @is_live(ad, now) { @flag(:dropped_live, ad, now) }
+  }
+}
+
+fn Audit.check_search(edit self, search: SearchId, ads: [Ad], now: Moment) {
+  record = @searches.swap_remove(search) else panic("a search finishes once, after it starts")
+  var shown = Set<AdId>()
+  for ad in ads {
+    if not shown.add(ad.id) { @flag(:search_repeated, ad.id, now) }
+    if not record.allowed.has(ad) { @flag(:search_wrong, ad.id, now) }
+  }
+
+  for id in record.required {
+    if @is_live(id, now) and not shown.has(id) { @flag(:search_missed, id, now) }
+  }
+}
