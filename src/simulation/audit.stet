@@ -86,7 +86,9 @@ fn Audit.flag(edit self, breach: Breach, ad: AdId, now: Moment) {
 
 fn Audit.check_stored(edit self, shard: ShardId, source: ShardId, ad: Ad, now: Moment) {
   if source == inbox {
-    if @homes.has(ad.id) { @flag(:posted_twice, ad.id, now) } else { @listings[ad.id] = ad }
+    if @homes.has(ad.id) { @flag(:posted_twice, ad.id, now) }
+    @listings[ad.id] = ad
+    @update_searches(ad.id, now)
   } else {
     if is_current(ad, now) and @listings.get(ad.id) != ad { @flag(:stale_move, ad.id, now) }
     for end in [source, shard] { @shards[end].moving.add(ad.id) }
@@ -111,6 +113,19 @@ fn Audit.check_change(edit self, change: Change, now: Moment) {
     :renew => {
       @listings[id].listed_at = now
       @shards[@homes[id]].renewed.add(id)
+    }
+  }
+
+  @update_searches(id, now)
+}
+
+// Tells the searches in progress that an ad has been posted or changed.
+fn Audit.update_searches(edit self, id: AdId, now: Moment) {
+  for _, edit search in @searches {
+    if @listings.get(id) is some(ad) and should_show(search.query, ad, now) {
+      search.allowed.add(ad)
+    } else {
+      search.required.swap_remove(id)
     }
   }
 }

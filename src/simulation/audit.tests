@@ -38,3 +38,12 @@ expect breaches([:stored(newer, older, car(1)), :shard_dropped(newer, 0)], time:
 expect breaches([:changed(sale(1)), :move_started(older, 2, :survivor)]) == [:emptied_early]
 expect breaches([:changed(sale(1)), :move_started(older, 2, :survivor)], threshold: 51).is_empty()
 expect breaches([:move_started(older, 2, :renewed)]) == [:emptied_early]
+
+test "an ad that's posted or repriced during a search may be shown only as it matched" {
+  expect breaches([search, :stored(older, inbox, car(3)), shows([1, 2, 3])]).is_empty()
+
+  raise = Event.changed(Change { ad: 1, revision: 1, action: :reprice(2_000_000) })
+  too_dear = Ad { ..car(1), price: 2_000_000, revision: 1 }
+  expect breaches([search, raise, shows([2])]).is_empty()
+  expect breaches([search, raise, :search_finished(1, [too_dear, car(2)])]) == [:search_wrong]
+}

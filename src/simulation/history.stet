@@ -1,0 +1,73 @@
+// Adds a run's events up into what the report needs.
+import /src/nodes/ads { Ad, Query }
+import /src/nodes/ids { ShardId, inbox }
+import /src/nodes/messages { Event, SearchId }
+import /src/nodes/planner { Opening }
+
+pub data ShardLife {
+  opened_at: Moment,
+  sealed_at: Moment? = none,
+  thinned_at: Moment? = none,  // when its first survivor set out
+  dropped_at: Moment? = none,
+  taken: Int = 0,
+  renewed: Int = 0,  // These two count the ads that have moved out.
+  gathered: Int = 0,
+  reclaimed_kilobytes: Int? = none,
+}
+
+pub data Answer { took: Duration, shown: Int }
+pub data SearchLog { started_at: Moment, query: Query, answer: Answer? = none }
+
+// Space is in kilobytes. `written` and `reclaimed` are totals since the start.
+pub data Space { live_ads: Int = 0, live: Int = 0, written: Int = 0, reclaimed: Int = 0 }
+
+pub data History {
+  periods: List<(Moment, Opening)> = [],
+  shards: Map<ShardId, ShardLife> = Map(),
+  searches: Map<SearchId, SearchLog> = Map(),
+  space: Space = Space {},
+  days: List<Space> = [],  // as each one ended
+  posting_waits: List<Duration> = [],
+  edits: Int = 0,
+  renewals: Int = 0,
+  sales: Int = 0,
+}
+
+pub fn History.observe(edit self, event: Event, now: Moment) {
+  match event {
+    :period_opened(opening) => @periods.push((now, opening))
+    :shard_opened(shard) => @shards[shard] = ShardLife { opened_at: now }
+    :shard_sealed(shard) => @shards[shard].sealed_at = now
+    :shard_dropped(shard, kilobytes) => {
+      @shards[shard].dropped_at = now
+      @shards[shard].reclaimed_kilobytes = kilobytes
+      @space.reclaimed += kilobytes
+    }
+    :stored(shard, source, ad) => {
+      @shards[shard].taken += 1
+      @space.written += ad.kilobytes
+      if source == inbox { @posting_waits.push(now - ad.listed_at) }
+    }
+    :changed(change) => match change.action {
+      :reprice(_) => @edits += 1
+      :renew => @renewals += 1
+      :sell => @sales += 1
+    }
+    :move_started(_, _, :renewed) => {}
+    :move_started(shard, _, :survivor) =>
+      @shards[shard].thinned_at = @shards[shard].thinned_at else now
+    :move_finished(shard, _, :renewed) => @shards[shard].renewed += 1
+    :move_finished(shard, _, :survivor) => @shards[shard].gathered += 1
+    :search_started(search, query) => @searches[search] = SearchLog { started_at: now, query }
+    :search_finished(search, ads) => {
+      edit log = @searches[search]
+      log.answer = Answer { took: now - log.started_at, shown: ads.size }
+    }
+  }
+}
+
+pub fn History.end_day(edit self, live_ads: [Ad]) {
+  @space.live_ads = live_ads.size
+  @space.live = live_ads.sum(ad => Int(ad.kilobytes))
+  @days.push(@space)
+}

@@ -1,0 +1,29 @@
+// One whole simulation, which the same setup always repeats exactly.
+import random
+import /src/nodes/planner { Policy }
+import ./audit { Audit }
+import ./cluster { Cluster }
+import ./history { History }
+import ./network { Faults }
+import ./workload { Demand, Workload }
+
+pub data Setup { seed: Int, policy: Policy, demand: Demand, faults: Faults, quiet_days: Int }
+pub data Outcome { cluster: Cluster, history: History, audit: Audit, submitted_ads: Int }
+
+pub fn Setup.run(self) -> Outcome {
+  // With separate streams, a change of threshold or network faults meets the same sellers.
+  var workload = Workload(@demand, @policy.servers, random.stream(@seed, 0))
+  var cluster = Cluster(@policy, @faults, random.stream(@seed, 1))
+  var audit = Audit(@policy.threshold), history = History {}
+  for day in 0..@demand.days + @quiet_days {
+    for (at, stimulus) in workload.day(day) { cluster.schedule(at, stimulus) }
+    for (at, event) in cluster.run_for(24h) {
+      audit.observe(event, at)
+      history.observe(event, at)
+    }
+
+    history.end_day(audit.take_stock(cluster.now))
+  }
+
+  Outcome { cluster, history, audit, submitted_ads: workload.last_ad }
+}

@@ -1,0 +1,72 @@
+import /src/nodes/shard { Percent }
+
+type Few = Int where 1 <= it <= 5
+
+// Small shards and short lives on a terrible network, so that moves, sales and searches collide.
+const stormy = Setup {
+  seed: 0,
+  policy: Policy { servers: 3, capacity: 8, threshold: 60, period_length: 12h },
+  demand: Demand {
+    days: 4,
+    ads_per_day: 30,
+    surge: 3,
+    ad_lifetime: 24h,
+    edits: 60,
+    sales: 40,
+    renewals: 70,
+    searches_per_day: 40,
+    crashes: 70,
+  },
+  faults: Faults { lost: 40, repeated: 30, late: 40, max_delay: 72h },
+  quiet_days: 0,
+}
+
+test "in a storm no rule breaks, and afterward all the space comes back" {
+  set_time_limit(120s)
+  outcome = Setup { ..stormy, seed: each(0..20), quiet_days: 6 }.run()
+  history = outcome.history
+  expect outcome.audit.violations == []
+  expect history.posting_waits.size == outcome.submitted_ads
+  expect history.space.reclaimed == history.space.written
+  expect history.searches.all(
+    (_, log) => log.answer is not none or outcome.cluster.now - log.started_at < 24h
+  )
+
+  // The run has to have tried what it's meant to.
+  expect history.edits > 0 and history.sales > 0 and outcome.cluster.crashes > 0
+  expect history.shards.any((_, life) => life.gathered > 0)
+  expect history.shards.any((_, life) => life.renewed > 0)
+}
+
+test "no rule breaks in any cluster on any network" (
+  seed: Int,
+  servers: Few,
+  capacity: Few,
+  threshold: Percent,
+  lost: Percent,
+  repeated: Percent,
+  late: Percent,
+) {
+  set_time_limit(120s)
+  setup = Setup {
+    ..stormy,
+    seed,
+    policy: Policy { servers, capacity, threshold, period_length: 3h },
+    demand: Demand { ..stormy.demand, days: 1, ad_lifetime: 6h, searches_per_day: 10 },
+    faults: Faults { lost, repeated, late, max_delay: 8h },
+  }
+
+  expect setup.run().audit.violations == []
+}
+
+test "with no threshold, nothing is gathered and shards last longer" {
+  shard_hours = [0, 60].map(threshold => {
+    policy = Policy { ..stormy.policy, threshold }
+    lives = Setup { ..stormy, policy, quiet_days: 6 }.run().history.shards.values()
+    expect lives.any(life => life.gathered > 0) == (threshold > 0)
+    lives.filter_map(life => life.dropped_at.map(end => (end - life.opened_at) / 1h)).max()
+      else panic("some shard was dropped")
+  })
+
+  expect shard_hours[0] > shard_hours[1]
+}
