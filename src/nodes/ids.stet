@@ -8,7 +8,7 @@ pub const front_end: NodeId = 0
 // A shard never changes its host, so its name says where to send its messages.
 pub data ShardId { period: Int, number: Int, host: NodeId }
 
-ShardId is Ordered
+pub ShardId is Ordered
 
 pub ShardId is Shown {
   fn text(self) -> Text { "{@period}.{@number}" }

@@ -15,6 +15,8 @@ pub data ShardLife {
   reclaimed_kilobytes: Int? = none,
 }
 
+pub fn ShardLife.lifetime(self) -> Duration? { @dropped_at.map(end => end - @opened_at) }
+
 pub data Answer { took: Duration, shown: Int }
 pub data SearchLog { started_at: Moment, query: Query, answer: Answer? = none }
 

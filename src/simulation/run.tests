@@ -60,13 +60,12 @@ test "no rule breaks in any cluster on any network" (
 }
 
 test "with no threshold, nothing is gathered and shards last longer" {
-  shard_hours = [0, 60].map(threshold => {
+  longest_lives = [0, 60].map(threshold => {
     policy = Policy { ..stormy.policy, threshold }
     lives = Setup { ..stormy, policy, quiet_days: 6 }.run().history.shards.values()
     expect lives.any(life => life.gathered > 0) == (threshold > 0)
-    lives.filter_map(life => life.dropped_at.map(end => (end - life.opened_at) / 1h)).max()
-      else panic("some shard was dropped")
+    lives.filter_map(life => life.lifetime()).max() else panic("some shard was dropped")
   })
 
-  expect shard_hours[0] > shard_hours[1]
+  expect longest_lives[0] > longest_lives[1]
 }
