@@ -18,9 +18,9 @@ data Backlog { changes: List<Change>, lifetime: Duration, first_sent_at: Moment,
 pub type Front {
   servers: List<NodeId>,
   router: Router = Router(),
-  pub readonly posts: Map<AdId, Slot> = Map(),  // the inbox
+  posts: Map<AdId, Slot> = Map(),  // the inbox
   backlogs: Map<AdId, Backlog> = Map(),
-  pub readonly searches: Map<SearchId, Search> = Map(),
+  searches: Map<SearchId, Search> = Map(),
   last_revision: Int = 0,
   last_search: SearchId = 0,
 }
@@ -78,10 +78,6 @@ pub fn Front.retry(edit self, now: Moment, edit out: Outbox) {
       @backlogs[ad].send(@servers, now, edit out)
     }
   }
-}
-
-pub fn Front.is_idle(self) -> Bool {
-  @posts.is_empty() and @backlogs.is_empty() and @searches.is_empty()
 }
 
 fn Front.offer(edit self, ad: AdId, now: Moment, edit out: Outbox) {

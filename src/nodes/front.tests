@@ -34,5 +34,5 @@ test "changes go one at a time, and are tried for as long as the ad could be liv
   for _ in 0..2 { front.receive(:confirmed(renewal), at(10h), edit out) }
   sale = Change { ad: 1, revision: 2, action: :sell }
   expect front.retried(110h) == [(1, :change(sale)), (2, :change(sale))]
-  expect front.retried(111h).is_empty() and front.is_idle()
+  expect front.retried(111h).is_empty() and front.backlogs.is_empty()
 }

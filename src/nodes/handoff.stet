@@ -44,6 +44,15 @@ pub fn Slot.is_in_transfer(self) -> Bool { self is :arriving(_, _) | :leaving(_,
 
 // `is_open` says whether the slot's shard still takes ads.
 pub fn Slot.after(self, input: Input, is_open: Bool, now: Moment) -> Slot {
+  // An ad ends only when its seller sells it or its time is up.
+  claim if result is :sold(_) and result != self {
+    input is :change(change) and change.action is :sell
+  }
+
+  claim if result is :expired and result != self {
+    self is :live(ad) and now >= ad.listed_at + ad.lifetime
+  }
+
   match (self, input) {
     (:live(ad), :move_to(target)) => :leaving(ad, target)
     (:vacant, :signal(sender, :offer(ad))) if is_open => :arriving(ad, sender)

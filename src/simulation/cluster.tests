@@ -1,3 +1,4 @@
+import /src/nodes/ads { Action, Query }
 import /src/nodes/samples { any_car, at, car }
 
 // Ads 1 to 10 are posted at the start, and all but the first expire at 100h.
@@ -40,4 +41,24 @@ test "a search and a sale wait for a crashed server" {
   cluster.schedule(at(12h), :command(:change(2, 100h, :sell)))
   cluster.schedule(at(18h), :command(:search(any_car)))
   expect answers(cluster.run_for(10h)) == [(18, [1, 3, 4, 5, 6, 7, 8, 9, 10])]
+}
+
+test "on a terrible network, every seller's changes take effect though their ads keep moving" {
+  // At this threshold, each sale sends the shard's other ads on to a newer one.
+  policy = Policy { servers: 3, capacity: 4, threshold: 100, period_length: 1h }
+  faults = Faults { lost: 40, repeated: 40, late: 40, max_delay: 50h }
+  var cluster = Cluster(policy, faults, random.new(each(0..20)))
+  for id in 1..=10 {
+    cluster.schedule(at(0s), :command(:post(car(id))))
+    cluster.schedule(at(3h * id), :crash(1 + id % 3, 2h))
+    for action in [Action.renew, if id % 2 == 0 { Action.sell } else { Action.reprice(id) }] {
+      cluster.schedule(at(3h * id), :command(:change(id, 100h, action)))
+    }
+  }
+
+  // By now, an ad that wasn't renewed has expired, and one that wasn't repriced is too dear.
+  cluster.schedule(at(101h), :command(:search(any_car)))
+  cluster.schedule(at(101h), :command(:search(Query { category: :cars, max_price: 10 })))
+  expect answers(cluster.run_for(110h)).map(answer => answer.1)
+    == [[1, 3, 5, 7, 9], [1, 3, 5, 7, 9]]
 }
