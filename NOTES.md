@@ -18,3 +18,19 @@
 4. A shard is dropped only when it has no live ads and no unfinished transfers.
 5. A shard is emptied early only when its live share is below the threshold.
 6. Once its ads are gone, a shard's space does come back.
+
+## Other rules that a user would notice
+- An ad's lifetime starts when it's submitted, but it can be found only once a shard has taken it.
+  An ad that was offered to a crashed server waits for that server.
+- A change waits while its ad is being transferred or its server is down, and counts from when it
+  takes effect. So a renewal that's held up past the ad's expiry does nothing.
+- An ad's changes take effect in the order given. Each is retried for a whole lifetime of the ad.
+- An ad that's renewed while its shard is still open stays where it is.
+- The first period has one shard on each server. A later one has at least one shard, and at most
+  four times as many as the last. A server that has been silent for three hours gets none.
+- Only server 1 opens periods. While it's down the current shards go on filling, and then ads wait.
+- Expiry, moves and drops happen in an hourly sweep, though an expired ad leaves searches at once.
+- Simulated ads last from half to one and a half times `--ad-days`, and one in twenty lasts four
+  times that. Each takes 50 to 999 kB. A crash lasts up to four hours. The front end doesn't crash.
+- A run stops at the end of its last day, and reports unfinished posts and searches as waiting.
+- Options that are counts go up to a million, which keeps dates within the clock's range.
