@@ -38,11 +38,18 @@ pub fn Departures.trim(edit self, now: Moment) {
 
 pub fn Departures.crash(edit self) { @recent.clear() }
 
-// Returns none if any of them have been forgotten.
-pub fn Departures.since(self, mark: Mark) -> List<Ad>? {
+// The ads that have left since the mark, or none if any have been forgotten. Each is matched as of
+// when it left, because it may have been renewed elsewhere before this copy expired.
+pub fn Departures.since(self, mark: Mark, query: Query) -> List<Ad>? {
   count = @mark - mark
   if count > @recent.size { return none }
-  List.filled_by(count, at => @recent[@recent.size - count + at].ad)
+  var ads = List<Ad>()
+  for at in @recent.size - count..@recent.size {
+    departure = @recent[at]
+    if query.matches(departure.ad, departure.left_at) { ads.push(departure.ad) }
+  }
+
+  ads
 }
 
 // The front end's side.

@@ -37,11 +37,11 @@ test "a server knows when it has forgotten a departure" {
   var departures = Departures()
   departures.add(car(1), at(0h))
   departures.add(car(2), at(10h))
-  expect departures.since(0) == [car(1), car(2)]
+  expect departures.since(0, any_car) == [car(1), car(2)]
 
   departures.trim(at(25h))
-  expect departures.since(0) is none and departures.since(1) == [car(2)]
+  expect departures.since(0, any_car) is none and departures.since(1, any_car) == [car(2)]
 
   departures.crash()
-  expect departures.since(1) is none and departures.since(2)?.size == 0
+  expect departures.since(1, any_car) is none and departures.since(2, any_car)?.size == 0
 }

@@ -175,8 +175,7 @@ fn Server.announce_plan(self, edit out: Outbox) {
 
 fn Server.answer(self, request: Request, now: Moment) -> Reply {
   :scan(round, query, since) = request else return :marked(@departures.mark)
-  departed = @departures.since(since) else return :forgotten(round, @departures.mark)
-  var found = departed.filter(ad => query.matches(ad, now))
+  var found = @departures.since(since, query) else return :forgotten(round, @departures.mark)
   for _, shard in @store.shards { found.append(shard.ads(ad => query.matches(ad, now))) }
   :found(round, found)
 }

@@ -70,3 +70,30 @@ test "a search still finds an ad that left after its mark, though the shard has 
   server.crash()
   expect server.answer(:scan(1, any_car, 0), at(5h)) == :forgotten(1, 1)
 }
+
+// The ad may have been renewed at its target, which the search read before the ad got there.
+test "a search still finds an ad that left after its mark, though that copy has since expired" {
+  var server = with_ad_leaving()
+  renewed = Ad { ..car(1), listed_at: at(2h), revision: 1 }
+  _ = server.given(signal(newer, older, :accepted), 102h - 1ms)
+  expect server.answer(:scan(1, any_car, 0), at(103h)) == :found(1, [renewed])
+}
+
+test "an ad that expired before it left isn't found" {
+  var server = with_ad_leaving()
+  _ = server.given(signal(newer, older, :accepted), 102h)
+  expect server.answer(:scan(1, any_car, 0), at(103h)) == :found(1, [])
+}
+
+// Ad 1 expires at 102h, and has been offered to the newer shard.
+fn with_ad_leaving() -> Server {
+  var server = started(1)
+  for sent in [Signal.offer(car(1)), Signal.released] {
+    _ = server.given(signal(inbox, older, sent))
+  }
+
+  _ = server.given(second_plan)
+  _ = server.given(:change(Change { ad: 1, revision: 1, action: :renew }), 2h)
+  _ = server.swept(3h)
+  server
+}
