@@ -8,6 +8,9 @@
   never gives a partial answer.
 - **What is the live share a share of, and what is the threshold?** We divide by all the ads that
   the shard ever took, and not by its capacity. The threshold is an option, 25% by default.
+- **When is a transfer unfinished?** For its source, from the offer until it hears the answer. For
+  its target, from taking the ad until it hears the release. A posting is a transfer too. A shard
+  that an offer hasn't reached yet may be dropped, and the offer is then refused.
 - **What does a crash lose?** We take it that a server loses its memory and keeps its disk, and
   that each step is on disk before its messages go out. All nodes read one clock.
 

@@ -24,8 +24,10 @@ pub type Message =
 pub type Event =
   | period_opened(Opening)
   | stored(shard: ShardId, source: ShardId, ad: Ad)
+  | arrived(shard: ShardId, ad: AdId)  // Its source has released it.
   | changed(Change)
   | move_started(shard: ShardId, ad: AdId, reason: MoveReason)
+  | move_refused(shard: ShardId, ad: AdId)
   | move_finished(shard: ShardId, ad: AdId, reason: MoveReason)
   | shard_opened(ShardId)
   | shard_sealed(ShardId)

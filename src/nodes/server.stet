@@ -119,11 +119,13 @@ fn Server.apply(edit self, id: ShardId, ad: AdId, input: Input, now: Moment, edi
         @report_load(now, edit out)
       }
     }
+    (:arriving(_, _), :live(_), _) => out.note(:arrived(id, ad))
     (:live(_), _, :change(change)) if after != before => {
       @recent_writes.push(now)
       out.note(:changed(change))
     }
     (:live(moving), :leaving(_, _), _) => out.note(:move_started(id, ad, @move_reason(id, moving)))
+    (:leaving(_, _), :live(_), _) => out.note(:move_refused(id, ad))
     (:leaving(moved, _), :moved, _) => {
       @departures.add(moved, now)
       out.note(:move_finished(id, ad, @move_reason(id, moved)))

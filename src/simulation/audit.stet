@@ -3,17 +3,20 @@
 import /src/nodes/ads { Ad, AdId, Change, Query }
 import /src/nodes/ids { ShardId, inbox }
 import /src/nodes/messages { Event, SearchId }
+import /src/nodes/shard { MoveReason }
 
 pub table Breach  | message: Str {
   search_missed   | "a search missed it"
   search_repeated | "a search showed it twice"
   search_wrong    | "a search showed it though it was sold, expired, out of date or no match"
   posted_twice    | "it was posted twice"
+  stored_late     | "it was stored in a shard that had been sealed or dropped"
   stale_move      | "a move brought back a sold or out-of-date copy"
   stray_change    | "a change took effect twice, out of order or after the ad had ended"
   dropped_live    | "its shard was dropped while it was live"
   dropped_moving  | "a shard was dropped during its transfer"
-  emptied_early   | "it was moved out of a shard that wasn't below the threshold"
+  emptied_early   | "it was moved out of a shard that was open or wasn't below the threshold"
+  not_renewed     | "it was moved as a renewal, but hadn't been renewed since the seal"
 }
 
 pub data Violation { at: Moment, ad: AdId, breach: Breach }
@@ -21,8 +24,9 @@ pub data Violation { at: Moment, ad: AdId, breach: Breach }
 data ShardRecord {
   taken: Int = 0,
   residents: Set<AdId> = Set(),  // taken, and not moved on
-  renewed: Set<AdId> = Set(),
-  moving: Set<AdId> = Set(),  // on their way in or out
+  renewed: Set<AdId> = Set(),    // since the seal
+  moving: Set<AdId> = Set(),     // taken and not yet released, or offered and not yet answered
+  is_sealed: Bool = false,
   is_thin: Bool = false,
 }
 
@@ -46,9 +50,11 @@ pub fn Audit.new(threshold: Int) -> Audit { Audit { threshold } }
 pub fn Audit.observe(edit self, event: Event, now: Moment) {
   match event {
     :shard_opened(shard) => @shards[shard] = ShardRecord {}
+    :shard_sealed(shard) => @shards[shard].is_sealed = true
     :stored(shard, source, ad) => @check_stored(shard, source, ad, now)
+    :arrived(shard, ad) | :move_refused(shard, ad) => @shards[shard].moving.swap_remove(ad)
     :changed(change) => @check_change(change, now)
-    :move_started(shard, ad, _) => @check_move(shard, ad, now)
+    :move_started(shard, ad, reason) => @check_move(shard, ad, reason, now)
     :move_finished(shard, ad, _) => @finish_move(shard, ad)
     :shard_dropped(shard, _) => @check_drop(shard, now)
     :search_started(search, query) => {
@@ -60,7 +66,7 @@ pub fn Audit.observe(edit self, event: Event, now: Moment) {
       }
     }
     :search_finished(search, ads) => @check_search(search, ads, now)
-    :period_opened(_) | :shard_sealed(_) => {}
+    :period_opened(_) => {}
   }
 }
 
@@ -89,14 +95,17 @@ fn Audit.check_stored(edit self, shard: ShardId, source: ShardId, ad: Ad, now: M
     if @homes.has(ad.id) { @flag(:posted_twice, ad.id, now) }
     @listings[ad.id] = ad
     @update_searches(ad.id, now)
-  } else {
-    if is_current(ad, now) and @listings.get(ad.id) != ad { @flag(:stale_move, ad.id, now) }
-    for end in [source, shard] { @shards[end].moving.add(ad.id) }
+  } else if not @shards[source].moving.has(ad.id)
+      or (is_current(ad, now) and @listings.get(ad.id) != ad) {
+    @flag(:stale_move, ad.id, now)
   }
 
+  if @shards[shard].is_sealed { @flag(:stored_late, ad.id, now) }
   @homes[ad.id] = shard
-  @shards[shard].taken += 1
-  @shards[shard].residents.add(ad.id)
+  edit record = @shards[shard]
+  record.taken += 1
+  record.residents.add(ad.id)
+  record.moving.add(ad.id)
 }
 
 fn Audit.check_change(edit self, change: Change, now: Moment) {
@@ -112,7 +121,8 @@ fn Audit.check_change(edit self, change: Change, now: Moment) {
     :sell => @listings.swap_remove(id)
     :renew => {
       @listings[id].listed_at = now
-      @shards[@homes[id]].renewed.add(id)
+      edit home = @shards[@homes[id]]
+      if home.is_sealed { home.renewed.add(id) }
     }
   }
 
@@ -130,23 +140,31 @@ fn Audit.update_searches(edit self, id: AdId, now: Moment) {
   }
 }
 
-fn Audit.check_move(edit self, shard: ShardId, ad: AdId, now: Moment) {
-  record = @shards[shard]
-  if record.is_thin or record.renewed.has(ad) { return }
-  if 100 * record.residents.count(id => @is_live(id, now)) < @threshold * record.taken {
-    @shards[shard].is_thin = true
-  } else {
-    @flag(:emptied_early, ad, now)
+fn Audit.check_move(edit self, shard: ShardId, ad: AdId, reason: MoveReason, now: Moment) {
+  @shards[shard].moving.add(ad)
+  match reason {
+    :renewed => if not @shards[shard].renewed.has(ad) { @flag(:not_renewed, ad, now) }
+    :survivor => {
+      // A sealed shard gains no live ads, so it needn't be counted again once it's thin.
+      if not @shards[shard].is_thin { @shards[shard].is_thin = @has_thinned(shard, now) }
+      if not @shards[shard].is_thin { @flag(:emptied_early, ad, now) }
+    }
   }
+}
+
+fn Audit.has_thinned(self, shard: ShardId, now: Moment) -> Bool {
+  record = @shards[shard]
+  record.is_sealed
+    and 100 * record.residents.count(id => @is_live(id, now)) < @threshold * record.taken
 }
 
 fn Audit.finish_move(edit self, source: ShardId, ad: AdId) {
   @shards[source].residents.swap_remove(ad)
-  for end in [source, @homes[ad]] { @shards[end].moving.swap_remove(ad) }
+  @shards[source].moving.swap_remove(ad)
 }
 
 fn Audit.check_drop(edit self, shard: ShardId, now: Moment) {
-  record = replace(edit @shards[shard], ShardRecord {})
+  record = replace(edit @shards[shard], ShardRecord { is_sealed: true })
   for ad in record.moving { @flag(:dropped_moving, ad, now) }
   for ad in record.residents {
     if @is_live(ad, now) { @flag(:dropped_live, ad, now) }

@@ -55,7 +55,7 @@ pub fn History.observe(edit self, event: Event, now: Moment) {
       :renew => @renewals += 1
       :sell => @sales += 1
     }
-    :move_started(_, _, :renewed) => {}
+    :arrived(_, _) | :move_refused(_, _) | :move_started(_, _, :renewed) => {}
     :move_started(shard, _, :survivor) =>
       @shards[shard].thinned_at = @shards[shard].thinned_at else now
     :move_finished(shard, _, :renewed) => @shards[shard].renewed += 1
