@@ -47,5 +47,7 @@ network, the sellers and buyers, and the audit. [NOTES.md](NOTES.md) has what th
 - That a search misses no live ad, and shows no sold, expired or outdated one, isn't proved. An audit
   checks every search, move and drop of every run against its own plain list of ads, and the tests
   run it on small clusters with very bad networks.
-- That posts, changes and searches finish, that all the space comes back, and the report's figures
+- The audit also knows what each seller asked for. Nothing else may take effect, and a request may
+  wait for three hours only if a crash, a move, a refusal or a lost or late message was in its way.
+- That searches finish, that all the space comes back, and the report's figures
   are only tested.

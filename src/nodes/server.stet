@@ -14,6 +14,7 @@ pub type Server {
   policy: Policy,
   planner: Planner?,
   pub readonly store: Store = Store(),
+  filled: Int = 0,  // ads taken in this period, even by shards that have since been dropped
   router: Router = Router(),
   departures: Departures = Departures(),
   recent_writes: List<Moment> = [],
@@ -112,6 +113,7 @@ fn Server.apply(edit self, id: ShardId, ad: AdId, input: Input, now: Moment, edi
   after = @store.slot(id, ad)
   match (before, after, input) {
     (:vacant, :arriving(stored, source), _) => {
+      @filled += 1
       @recent_writes.push(now)
       out.note(:stored(id, source, stored))
       if not @store.shards[id].is_open() {
@@ -149,6 +151,7 @@ fn Server.follow(edit self, plan: Plan, now: Moment, edit out: Outbox) {
     out.note(:shard_sealed(id))
   }
 
+  @filled = 0
   hosted = plan.shards().filter(id => id.host == @id)
   @store.begin_period(plan.period, hosted, @policy.capacity, @policy.threshold)
   for id in hosted { out.note(:shard_opened(id)) }
@@ -156,10 +159,14 @@ fn Server.follow(edit self, plan: Plan, now: Moment, edit out: Outbox) {
 
 fn Server.report_load(edit self, now: Moment, edit out: Outbox) {
   @recent_writes.retain(written_at => now - written_at < 24h)
-  period = @store.period
-  filled =
-    @store.shards.map((id, shard) => if id.period == period { shard.slots.size } else { 0 }).sum()
-  load = Load { server: @id, measured_at: now, period, filled, writes: @recent_writes.size }
+  load = Load {
+    server: @id,
+    measured_at: now,
+    period: @store.period,
+    filled: @filled,
+    writes: @recent_writes.size,
+  }
+
   out.send(planning_server, :load(load))
 }
 

@@ -97,3 +97,21 @@ fn with_ad_leaving() -> Server {
   _ = server.swept(3h)
   server
 }
+
+test "a shard that fills and is dropped within its period still counts in the load" {
+  var out = Outbox {}
+  var server = Server(1, Policy { ..policy, capacity: 1 }, at(0s), edit out)
+  for sent in [Signal.offer(car(1)), Signal.released] {
+    _ = server.given(signal(inbox, older, sent))
+  }
+
+  _ = server.given(:change(sale(1)))
+  load = Load { server: 1, measured_at: at(2h), period: 1, filled: 1, writes: 2 }
+  expect server.swept(2h).has(:load(load)) and server.store.shards.is_empty()
+
+  // A day's writes are only in memory, and the count starts again with each period.
+  server.crash()
+  expect server.swept(2h).has(:load(Load { ..load, writes: 0 }))
+  _ = server.given(second_plan, 2h)
+  expect server.swept(2h).has(:load(Load { ..load, period: 2, filled: 0, writes: 0 }))
+}

@@ -1,18 +1,26 @@
 // Checks a run against the spec, using one plain list of the live ads. It's written from the spec's
-// words and calls none of the nodes' rules, so that it doesn't share their mistakes.
-import /src/nodes/ads { Ad, AdId, Change, Query }
+// words and calls none of the nodes' rules, so that it doesn't share their mistakes. It learns what
+// sellers asked for from the cluster, and holds the servers' events to that.
+import /src/nodes/ads { Action, Ad, AdId, Change, Query }
 import /src/nodes/ids { ShardId, inbox }
 import /src/nodes/messages { Event, SearchId }
 import /src/nodes/shard { MoveReason }
+import ./cluster { Happening }
+
+// With nothing in its way, a seller's request needs at most an hourly report or plan, and then an
+// hourly retry.
+const patience = 3h
 
 pub table Breach  | message: Str {
   search_missed   | "a search missed it"
   search_repeated | "a search showed it twice"
   search_wrong    | "a search showed it though it was sold, expired, out of date or no match"
   posted_twice    | "it was posted twice"
+  stray_post      | "it was posted unasked, or not as its seller wrote it"
+  ignored         | "its seller's post or change didn't take effect, with nothing in the way"
   stored_late     | "it was stored in a shard that had been sealed or dropped"
   stale_move      | "a move brought back a sold or out-of-date copy"
-  stray_change    | "a change took effect twice, out of order or after the ad had ended"
+  stray_change    | "a change took effect unasked, twice, out of order or after the ad had ended"
   dropped_live    | "its shard was dropped while it was live"
   dropped_moving  | "a shard was dropped during its transfer"
   emptied_early   | "it was moved out of a shard that was open or wasn't below the threshold"
@@ -36,18 +44,43 @@ data SearchRecord {
   allowed: Set<Ad>,     // every version that has matched since then
 }
 
+// What a seller has asked for and not yet got.
+data Errand {
+  waiting_since: Moment,  // its latest progress or setback
+  post: Ad? = none,
+  changes: List<Action> = [],
+  is_flagged: Bool = false,
+}
+
 pub type Audit {
   threshold: Int,
   listings: Map<AdId, Ad> = Map(),    // the unsold ads, less some that have expired
   homes: Map<AdId, ShardId> = Map(),  // the shard that last took each ad
   shards: Map<ShardId, ShardRecord> = Map(),
   searches: Map<SearchId, SearchRecord> = Map(),
+  errands: Map<AdId, Errand> = Map(),
+  calm_since: Moment = Moment.epoch(),  // the end of the latest outage
   pub readonly violations: List<Violation> = [],
 }
 
 pub fn Audit.new(threshold: Int) -> Audit { Audit { threshold } }
 
-pub fn Audit.observe(edit self, event: Event, now: Moment) {
+pub fn Audit.observe(edit self, happening: Happening, now: Moment) {
+  match happening {
+    :told(event) => @check_event(event, now)
+    :asked(:post(ad)) => @errands.get_or_insert(ad.id, Errand { waiting_since: now }).post = ad
+    :asked(:change(ad, _, action)) =>
+      @errands.get_or_insert(ad, Errand { waiting_since: now }).changes.push(action)
+    :asked(:search(_)) => {}
+    :held_up(ad) => @restart_wait(ad, now)
+    :outage(until) => {
+      @check_waits(now)
+      @calm_since = max(@calm_since, until)
+    }
+  }
+}
+
+fn Audit.check_event(edit self, event: Event, now: Moment) {
   match event {
     :shard_opened(shard) => @shards[shard] = ShardRecord {}
     :shard_sealed(shard) => @shards[shard].is_sealed = true
@@ -72,7 +105,9 @@ pub fn Audit.observe(edit self, event: Event, now: Moment) {
 
 // Forgets the expired ads, and returns the rest.
 pub fn Audit.take_stock(edit self, now: Moment) -> List<Ad> {
+  @check_waits(now)
   @listings.retain((_, ad) => is_current(ad, now))
+  @errands.retain((id, errand) => errand.post is not none or @listings.has(id))
   @listings.values()
 }
 
@@ -90,9 +125,54 @@ fn Audit.flag(edit self, breach: Breach, ad: AdId, now: Moment) {
   @violations.push(Violation { at: now, ad, breach })
 }
 
+fn Audit.check_waits(edit self, now: Moment) {
+  if now < @calm_since + patience { return }
+  for id in @errands.keys() { @check_wait(id, now) }
+}
+
+// A change may lapse when its ad ends, but only if something held it up until then.
+fn Audit.check_wait(edit self, id: AdId, now: Moment) {
+  errand = @errands[id]
+  due = max(errand.waiting_since, @calm_since) + patience
+  if now < due or errand.is_flagged { return }
+  if errand.post is not none or @is_live(id, due) {
+    @errands[id].is_flagged = true
+    @flag(:ignored, id, due)
+  }
+}
+
+fn Audit.restart_wait(edit self, id: AdId, now: Moment) {
+  if not @errands.has(id) { return }
+  @check_wait(id, now)
+  @errands[id].waiting_since = now
+}
+
+// These two cross off the seller's next request, or return false if this isn't it.
+fn Audit.cross_off_post(edit self, ad: Ad) -> Bool {
+  edit errand = @errands.get(ad.id) else return false
+  post = errand.post.take()
+  if errand.changes.is_empty() { @errands.swap_remove(ad.id) }
+  post == ad
+}
+
+fn Audit.cross_off_change(edit self, change: Change) -> Bool {
+  edit errand = @errands.get(change.ad) else return false
+  if errand.changes.first() != change.action { return false }
+  errand.changes.remove(0)
+  if errand.changes.is_empty() { @errands.swap_remove(change.ad) }
+  true
+}
+
 fn Audit.check_stored(edit self, shard: ShardId, source: ShardId, ad: Ad, now: Moment) {
   if source == inbox {
-    if @homes.has(ad.id) { @flag(:posted_twice, ad.id, now) }
+    @restart_wait(ad.id, now)
+    was_asked = @cross_off_post(ad)
+    if @homes.has(ad.id) {
+      @flag(:posted_twice, ad.id, now)
+    } else if not was_asked {
+      @flag(:stray_post, ad.id, now)
+    }
+
     @listings[ad.id] = ad
     @update_searches(ad.id, now)
   } else if not @shards[source].moving.has(ad.id)
@@ -110,7 +190,9 @@ fn Audit.check_stored(edit self, shard: ShardId, source: ShardId, ad: Ad, now: M
 
 fn Audit.check_change(edit self, change: Change, now: Moment) {
   id = change.ad
-  if not @is_live(id, now) or @listings[id].revision >= change.revision {
+  @restart_wait(id, now)
+  was_asked = @cross_off_change(change)
+  if not was_asked or not @is_live(id, now) or @listings[id].revision >= change.revision {
     @flag(:stray_change, id, now)
     return
   }
@@ -141,6 +223,7 @@ fn Audit.update_searches(edit self, id: AdId, now: Moment) {
 }
 
 fn Audit.check_move(edit self, shard: ShardId, ad: AdId, reason: MoveReason, now: Moment) {
+  @restart_wait(ad, now)
   @shards[shard].moving.add(ad)
   match reason {
     :renewed => if not @shards[shard].renewed.has(ad) { @flag(:not_renewed, ad, now) }

@@ -7,16 +7,40 @@ const renewal = Event.changed(Change { ad: 1, revision: 1, action: :renew })
 const gather = Event.move_started(older, 1, :survivor)
 const copied = Event.stored(newer, older, car(1))
 
-// The events follow ads 1 and 2 being posted to the older shard.
-fn breaches(events: [Event], threshold: Int = 50, time: Duration = 1h) -> List<Breach> {
-  var audit = Audit(threshold)
-  for shard in [older, newer] { audit.observe(:shard_opened(shard), at(0s)) }
-  for id in [1, 2] {
-    audit.observe(:stored(older, inbox, car(id)), at(0s))
-    audit.observe(:arrived(older, id), at(0s))
+// Observes the event, just after its seller has asked for it.
+fn Audit.observe_as_asked(edit self, event: Event, now: Moment) {
+  match event {
+    :stored(_, source, ad) if source == inbox => @observe(:asked(:post(ad)), now)
+    :changed(change) => @observe(:asked(:change(change.ad, 100h, change.action)), now)
+    else => {}
   }
 
-  for event in events { audit.observe(event, at(time)) }
+  @observe(:told(event), now)
+}
+
+// Ads 1 and 2 have been posted to the older shard.
+fn two_ads(threshold: Int) -> Audit {
+  var audit = Audit(threshold)
+  for shard in [older, newer] { audit.observe(:told(:shard_opened(shard)), at(0s)) }
+  for id in [1, 2] {
+    audit.observe_as_asked(:stored(older, inbox, car(id)), at(0s))
+    audit.observe(:told(:arrived(older, id)), at(0s))
+  }
+
+  audit
+}
+
+fn breaches(events: [Event], threshold: Int = 50, time: Duration = 1h) -> List<Breach> {
+  var audit = two_ads(threshold)
+  for event in events { audit.observe_as_asked(event, at(time)) }
+  audit.violations.map(violation => violation.breach)
+}
+
+// Each happening comes at its own time, and the audit takes stock at the end.
+fn breaches_by(end: Duration, log: [(Duration, Happening)]) -> List<Breach> {
+  var audit = two_ads(100)
+  for (time, happening) in log { audit.observe(happening, at(time)) }
+  _ = audit.take_stock(at(end))
   audit.violations.map(violation => violation.breach)
 }
 
@@ -89,4 +113,48 @@ test "an ad that's posted or repriced during a search may be shown only as it ma
   too_dear = Ad { ..car(1), price: 2_000_000, revision: 1 }
   expect breaches([search, raise, shows([2])]).is_empty()
   expect breaches([search, raise, :search_finished(1, [too_dear, car(2)])]) == [:search_wrong]
+}
+
+const asks_to_sell = Happening.asked(:change(1, 100h, :sell))
+const asks_to_renew = Happening.asked(:change(1, 100h, :renew))
+const asks_to_post = Happening.asked(:post(car(3)))
+const sold = Happening.told(:changed(sale(1)))
+
+test "only what a seller asked for may take effect, in the order asked" {
+  expect breaches_by(2h, [(1h, sold)]) == [:stray_change]
+  expect breaches_by(2h, [(1h, asks_to_renew), (1h, asks_to_sell), (1h, sold)]) == [:stray_change]
+
+  altered = Happening.told(:stored(older, inbox, Ad { ..car(3), price: 1 }))
+  expect breaches_by(2h, [(1h, altered)]) == [:stray_post]
+  expect breaches_by(2h, [(1h, asks_to_post), (1h, altered)]) == [:stray_post]
+}
+
+test "a post, a sale or a renewal that never takes effect is noticed, even once the ad is gone" {
+  request = each(asks_to_post, asks_to_sell, asks_to_renew)
+  expect breaches_by(4h - 1ms, [(1h, request)]).is_empty()
+  expect breaches_by(each(4h, 200h), [(1h, request)]) == [:ignored]
+}
+
+test "a setback restarts the wait, but doesn't excuse one that was already too long" {
+  setback = each(Happening.held_up(1), Happening.outage(at(3h)), Happening.told(gather))
+  thinned = [
+    (0s, Happening.told(seal)),
+    (0s, Happening.asked(:change(2, 100h, :sell))),
+    (0s, Happening.told(:changed(sale(2)))),
+    (1h, asks_to_sell),
+  ]
+  expect breaches_by(6h - 1ms, thinned + [(3h, setback)]).is_empty()
+  expect breaches_by(6h, thinned + [(3h, setback)]) == [:ignored]
+  expect breaches_by(5h, thinned + [(4h, setback)]) == [:ignored]
+}
+
+test "a change waits out a crash, and may lapse with its ad, but not for another ad's setback" {
+  expect breaches_by(200h, [(1h, asks_to_sell), (2h, :outage(at(97h)))]).is_empty()
+  expect breaches_by(200h, [(1h, asks_to_sell), (2h, :outage(at(96h)))]) == [:ignored]
+  expect breaches_by(4h, [(1h, asks_to_sell), (3h, :held_up(2))]) == [:ignored]
+}
+
+test "a change that takes effect too late is noticed" {
+  expect breaches_by(9h, [(1h, asks_to_sell), (3h, sold)]).is_empty()
+  expect breaches_by(9h, [(1h, asks_to_sell), (4h, sold)]) == [:ignored]
 }

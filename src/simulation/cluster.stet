@@ -1,19 +1,27 @@
 // Runs the nodes on a simulated clock: delivers their messages, fires their timers and crashes
 // them.
 import random { Rng }
+import /src/nodes/ads { AdId }
 import /src/nodes/front { Command, Front }
 import /src/nodes/ids { NodeId, front_end }
 import /src/nodes/messages { Event, Message, Outbox }
 import /src/nodes/planner { Policy }
 import /src/nodes/server { Server }
 import ./dice { up_to }
-import ./network { Faults, Network }
+import ./network { Faults, Network, max_normal_delay }
 
 const retry_interval = 1m
 const sweep_interval = 1h
 
 // Something that's done to the cluster from outside.
 pub type Stimulus = command(Command) | crash(server: NodeId, downtime: Duration)
+
+// Only `told` rests on a node's word. The cluster sees the others for itself.
+pub type Happening =
+  | told(Event)
+  | asked(Command)
+  | held_up(AdId)          // A message about it was lost or late, or was a refusal.
+  | outage(until: Moment)  // A server is down, or a plan or a load report was lost or late.
 
 type Task = outside(Stimulus) | deliver(to: NodeId, message: Message) | retry | sweep(NodeId)
 data Scheduled { at: Moment, order: Int, task: Task }
@@ -27,7 +35,7 @@ pub type Cluster {
   down_until: Map<NodeId, Moment> = Map(),
   agenda: Heap<Scheduled> = Heap(),
   scheduled_count: Int = 0,
-  events: List<(Moment, Event)> = [],
+  log: List<(Moment, Happening)> = [],
 }
 
 pub fn Cluster.new(policy: Policy, faults: Faults, take rng: Rng) -> Cluster {
@@ -52,7 +60,7 @@ pub fn Cluster.schedule(edit self, at: Moment, stimulus: Stimulus) {
 }
 
 // Returns what happened, in order.
-pub fn Cluster.run_for(edit self, duration: Duration) -> List<(Moment, Event)> {
+pub fn Cluster.run_for(edit self, duration: Duration) -> List<(Moment, Happening)> {
   end = @now + duration
   while @agenda.peek() is some(first) and first.at < end {
     next = @agenda.pop(is_earlier) else panic("it was just seen")
@@ -63,16 +71,20 @@ pub fn Cluster.run_for(edit self, duration: Duration) -> List<(Moment, Event)> {
   }
 
   @now = end
-  replace(edit @events, [])
+  replace(edit @log, [])
 }
 
 fn Cluster.perform(edit self, task: Task, edit out: Outbox) {
   match task {
-    :outside(:command(command)) => @front.submit(command, @now, edit out)
+    :outside(:command(command)) => {
+      @log.push((@now, :asked(command)))
+      @front.submit(command, @now, edit out)
+    }
     :outside(:crash(id, downtime)) => if @is_up(id) {
       @servers[id].crash()
       @down_until[id] = @now + downtime
       @crashes += 1
+      @log.push((@now, :outage(@now + downtime)))
     }
     :deliver(to, message) if to == front_end => @front.receive(message, @now, edit out)
     :deliver(to, message) => if @is_up(to) { @servers[to].receive(message, @now, edit out) }
@@ -94,10 +106,24 @@ fn Cluster.perform(edit self, task: Task, edit out: Outbox) {
 fn Cluster.is_up(self, server: NodeId) -> Bool { @now >= @down_until[server] }
 
 fn Cluster.dispatch(edit self, take out: Outbox) {
-  for event in take out.events { @events.push((@now, event)) }
+  for event in take out.events { @log.push((@now, :told(event))) }
   for (to, message) in out.messages {
     delays = @network.transmit()
     for delay in delays { @add_task(@now + delay, :deliver(to, message)) }
+    is_prompt = delays.any(delay => delay <= max_normal_delay)
+    if setback(message, is_prompt, @now) is some(happening) { @log.push((@now, happening)) }
+  }
+}
+
+// What this message gives a seller to wait for, if anything.
+fn setback(message: Message, is_prompt: Bool, now: Moment) -> Happening? {
+  match message {
+    :transfer(transfer) if transfer.signal is :refused => :held_up(transfer.ad)
+    _ if is_prompt => none
+    :transfer(transfer) => :held_up(transfer.ad)
+    :change(change) | :confirmed(change) => :held_up(change.ad)
+    :plan(_) | :load(_) => :outage(now)
+    :search_request(_, _) | :search_reply(_, _, _) => none
   }
 }
 

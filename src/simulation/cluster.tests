@@ -16,9 +16,9 @@ fn ten_ads() -> Cluster {
 }
 
 // The hour in which each search finished, and the ads that it showed.
-fn answers(events: [(Moment, Event)]) -> List<(Int, List<Int>)> {
-  events.filter_map(((time, event)) => {
-    :search_finished(_, ads) = event else return none
+fn answers(log: [(Moment, Happening)]) -> List<(Int, List<Int>)> {
+  log.filter_map(((time, happening)) => {
+    :told(:search_finished(_, ads)) = happening else return none
     some(((time - at(0s)) / 1h, ads.map(ad => ad.id).sorted()))
   })
 }
@@ -61,4 +61,14 @@ test "on a terrible network, every seller's changes take effect though their ads
   cluster.schedule(at(101h), :command(:search(Query { category: :cars, max_price: 10 })))
   expect answers(cluster.run_for(110h)).map(answer => answer.1)
     == [[1, 3, 5, 7, 9], [1, 3, 5, 7, 9]]
+}
+
+test "on a good network, only a crash excuses a wait" {
+  var cluster = ten_ads()
+  cluster.schedule(at(1h), :crash(2, 5h))
+  cluster.schedule(at(2h), :command(:change(2, 100h, :sell)))
+  log = cluster.run_for(24h)
+  expect log.count(entry => entry.1 is :asked(:post(_))) == 10
+  expect log.filter(entry => entry.1 is not :told(_) | :asked(:post(_)))
+    == [(at(1h), :outage(at(6h))), (at(2h), :asked(:change(2, 100h, :sell)))]
 }

@@ -3,7 +3,7 @@ import random { Rng }
 import /src/nodes/shard { Percent }
 import ./dice { happens, up_to }
 
-const max_normal_delay = 100ms
+pub const max_normal_delay = 100ms
 
 pub data Faults { lost: Percent, repeated: Percent, late: Percent, max_delay: Duration }
 pub data Traffic { sent: Int = 0, lost: Int = 0, repeated: Int = 0, late: Int = 0 }

@@ -17,9 +17,9 @@ pub fn Setup.run(self) -> Outcome {
   var audit = Audit(@policy.threshold), history = History {}
   for day in 0..@demand.days + @quiet_days {
     for (at, stimulus) in workload.day(day) { cluster.schedule(at, stimulus) }
-    for (at, event) in cluster.run_for(24h) {
-      audit.observe(event, at)
-      history.observe(event, at)
+    for (at, happening) in cluster.run_for(24h) {
+      audit.observe(happening, at)
+      if happening is :told(event) { history.observe(event, at) }
     }
 
     history.end_day(audit.take_stock(cluster.now))

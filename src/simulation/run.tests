@@ -69,3 +69,20 @@ test "with no threshold, nothing is gathered and shards last longer" {
 
   expect longest_lives[0] > longest_lives[1]
 }
+
+// With tiny shards, posts once stalled until the period had aged.
+test "on a perfect network, where nothing excuses a wait, every seller is served" {
+  set_time_limit(120s)
+  setup = Setup {
+    ..stormy,
+    seed: each(0..3),
+    policy: Policy { ..stormy.policy, capacity: each(1, 8), period_length: 168h },
+    demand: Demand { ..stormy.demand, searches_per_day: 2, crashes: 0 },
+    faults: Faults { ..stormy.faults, lost: 0, late: 0 },
+    quiet_days: 1,
+  }
+
+  outcome = setup.run()
+  expect outcome.audit.violations == []
+  expect outcome.history.posting_waits.size == outcome.submitted_ads
+}
