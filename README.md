@@ -41,7 +41,8 @@ network, the sellers and buyers, and the audit. [NOTES.md](NOTES.md) has what th
   the threshold.
 - A search's results never have the same ad twice.
 - For the traffic that's expected, a period gets the fewest shards that will do, within the limit on
-  growth. Estimating that traffic and choosing hosts are only tested.
+  growth. Estimating that traffic and choosing hosts are only tested. Whole runs, with crashes and
+  lost reports, compare each period's estimate and size with the ads that really came.
 
 ## What's only tested or checked
 - That a search misses no live ad, and shows no sold, expired or outdated one, isn't proved. An audit

@@ -12,6 +12,9 @@ const fill_percent = 80
 // A backlog arrives all at once, and would look like enormous traffic without this limit.
 const max_growth = 4
 
+// Every server that's up reports its load this often.
+pub const report_interval = 1h
+
 // A server that has sent no report for this long is given no new shards.
 const max_silence = 3h
 
@@ -32,6 +35,7 @@ pub type Planner {
   policy: Policy,
   pub readonly plan: Plan,
   opened_at: Moment,
+  listening_since: Moment?,  // none from a crash until the next report
   loads: Map<NodeId, Load> = Map(),
 }
 
@@ -41,22 +45,24 @@ pub fn Policy.first_plan(self) -> Plan { Plan { period: 1, hosts: @server_ids() 
 pub fn Policy.server_ids(self) -> List<NodeId> { List.filled_by(@servers, at => at + 1) }
 
 pub fn Planner.new(policy: Policy, now: Moment) -> Planner {
-  Planner { policy, plan: policy.first_plan(), opened_at: now }
+  Planner { policy, plan: policy.first_plan(), opened_at: now, listening_since: now }
 }
 
-// The plan is on disk, but the reports aren't.
-pub fn Planner.crash(edit self) { @loads.clear() }
+// The plan and the reports are on disk, so a server's traffic still counts if it's down by then.
+pub fn Planner.crash(edit self) { @listening_since = none }
 
 // Takes in a server's report, and opens the next period if that's due.
 pub fn Planner.hear(edit self, load: Load, now: Moment) -> Opening? {
   if now - load.measured_at > max_silence { return none }
   if @loads.get(load.server) is some(known) and known.measured_at > load.measured_at { return none }
   @loads[load.server] = load
+  listening_since = @listening_since else now
+  @listening_since = listening_since
 
   loads = @loads.values()
   filled = loads.filter(each => each.period == @plan.period).sum(each => each.filled)
   age = now - @opened_at
-  cause = try @cause_to_open(filled, age)
+  cause = try @cause_to_open(filled, age, now - listening_since)
 
   minutes = max(age / 1m, 1)
   expected = filled * (@policy.period_length / 1m) / minutes
@@ -68,9 +74,11 @@ pub fn Planner.hear(edit self, load: Load, now: Moment) -> Opening? {
   Opening { plan: @plan, cause, ads_per_day }
 }
 
-fn Planner.cause_to_open(self, filled: Int, age: Duration) -> Cause? {
+fn Planner.cause_to_open(self, filled: Int, age: Duration, listened: Duration) -> Cause? {
   if 100 * filled >= fill_percent * @policy.capacity * @plan.hosts.size { return :filled }
-  if age >= @policy.period_length { :aged } else { none }
+
+  // Just after a crash every other server looks silent, and an old period can wait to hear them.
+  if age >= @policy.period_length and listened >= report_interval { :aged } else { none }
 }
 
 // The fewest shards that would last a whole period.

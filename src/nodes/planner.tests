@@ -58,3 +58,12 @@ test "an overtaken report doesn't replace a newer one" {
   _ = planner.report(2, 48h, 100)
   expect planner.report(3, 48h, 40)?.cause == :filled
 }
+
+test "after its own crash, the planner hears from the others and remembers those that are down" {
+  var planner = three_servers()
+  for server in 1..=3 { _ = planner.report(server, 90h, 60) }
+  planner.crash()
+  expect planner.report(1, 96h, 60) is none and planner.report(2, 97h - 1ms, 74) is none
+  expect planner.report(1, 97h, 60)
+    == Opening { plan: Plan { period: 2, hosts: [1, 2, 1] }, cause: :aged, ads_per_day: 48 }
+}

@@ -115,3 +115,12 @@ test "a shard that fills and is dropped within its period still counts in the lo
   _ = server.given(second_plan, 2h)
   expect server.swept(2h).has(:load(Load { ..load, period: 2, filled: 0, writes: 0 }))
 }
+
+test "a load counts the ads that were taken or changed in the last day" {
+  var server = with_ad_leaving()
+  writes = [25h - 1ms, 25h, 26h].flat_map(time => {
+    server.swept(time).filter_map(sent => if sent is :load(load) { load.writes } else { none })
+  })
+
+  expect writes == [2, 1, 0]
+}

@@ -5,13 +5,13 @@ import /src/nodes/ads { AdId }
 import /src/nodes/front { Command, Front }
 import /src/nodes/ids { NodeId, front_end }
 import /src/nodes/messages { Event, Message, Outbox }
-import /src/nodes/planner { Policy }
+import /src/nodes/planner { Policy, report_interval }
 import /src/nodes/server { Server }
 import ./dice { up_to }
 import ./network { Faults, Network, max_normal_delay }
 
 const retry_interval = 1m
-const sweep_interval = 1h
+const sweep_interval = report_interval  // Each sweep ends with a report.
 
 // Something that's done to the cluster from outside.
 pub type Stimulus = command(Command) | crash(server: NodeId, downtime: Duration)

@@ -1,25 +1,8 @@
+import /src/nodes/planner { Cause, Opening }
 import /src/nodes/shard { Percent }
+import ./samples { log_of, stormy }
 
 type Few = Int where 1 <= it <= 5
-
-// Small shards and short lives on a terrible network, so that moves, sales and searches collide.
-const stormy = Setup {
-  seed: 0,
-  policy: Policy { servers: 3, capacity: 8, threshold: 60, period_length: 12h },
-  demand: Demand {
-    days: 4,
-    ads_per_day: 30,
-    surge: 3,
-    ad_lifetime: 24h,
-    edits: 60,
-    sales: 40,
-    renewals: 70,
-    searches_per_day: 40,
-    crashes: 70,
-  },
-  faults: Faults { lost: 40, repeated: 30, late: 40, max_delay: 72h },
-  quiet_days: 0,
-}
 
 test "in a storm no rule breaks, and afterward all the space comes back" {
   set_time_limit(120s)
@@ -85,4 +68,80 @@ test "on a perfect network, where nothing excuses a wait, every seller is served
   outcome = setup.run()
   expect outcome.audit.violations == []
   expect outcome.history.posting_waits.size == outcome.submitted_ads
+}
+
+// In this long with no outage, the planner hears from every server.
+const report_round = 1h + 1s
+
+data Period {
+  number: Int,
+  shards: Int,
+  opened_at: Moment,
+  stored_at: List<Moment> = [],  // for each ad that its shards took
+}
+
+// The rules in README.md and NOTES.md, worked out the slow way.
+fn shards_for(ads: Int, minutes: Int, policy: Policy, previous: Int) -> Int {
+  expected = ads * (policy.period_length / 1m) / minutes
+  var shards = 1
+  while shards < 4 * previous and 4 * shards * policy.capacity < 5 * expected { shards += 1 }
+  shards
+}
+
+// The planner has to have counted every ad that came before `heard_until`, and none that never
+// came.
+fn Period.check_end(self, next: Opening, policy: Policy, heard_until: Moment, now: Moment) {
+  least = @stored_at.count(at => at < heard_until)
+  most = @stored_at.size
+  minutes = max((now - @opened_at) / 1m, 1)
+  rate = next.ads_per_day else panic("only the first period has no traffic to go by")
+  expect least * 1440 / minutes <= rate <= most * 1440 / minutes
+  expect shards_for(least, minutes, policy, @shards) <= next.plan.hosts.size
+  expect next.plan.hosts.size <= shards_for(most, minutes, policy, @shards)
+
+  // It ended no sooner than it should have, and wasn't left to overfill.
+  room = @shards * policy.capacity
+  expect if next.cause is :filled {
+    5 * most >= 4 * room
+  } else {
+    now - @opened_at >= policy.period_length
+  }
+
+  expect 5 * least < 4 * room
+}
+
+// Returns why each period ended.
+fn check_periods(setup: Setup) -> List<Cause> {
+  var period = Period { number: 1, shards: setup.policy.servers, opened_at: Moment.epoch() }
+  var calm_since = Moment.epoch(), heard_until = Moment.epoch(), causes = List<Cause>()
+  for (now, happening) in log_of(setup) {
+    if now - calm_since >= report_round { heard_until = now - report_round }
+    match happening {
+      :outage(until) => calm_since = max(calm_since, until)
+      :told(:stored(shard, _, _)) if shard.period == period.number => period.stored_at.push(now)
+      :told(:period_opened(next)) if next.cause is not :start => {
+        period.check_end(next, setup.policy, heard_until, now)
+        period = Period { number: next.plan.period, shards: next.plan.hosts.size, opened_at: now }
+        causes.push(next.cause)
+      }
+      else => {}
+    }
+  }
+
+  causes
+}
+
+test "each period is sized from the traffic that really came, through crashes and lost reports" {
+  set_time_limit(120s)
+  trouble = each(0, 5)
+  causes = check_periods(Setup {
+    ..stormy,
+    seed: each(0..4),
+    policy: Policy { ..stormy.policy, capacity: each(1, 8) },
+    demand: Demand { ..stormy.demand, searches_per_day: 0, crashes: each(0, 100) },
+    faults: Faults { ..stormy.faults, lost: trouble, late: trouble },
+    quiet_days: 2,
+  })
+
+  expect causes.has(:filled) and causes.has(:aged)
 }

@@ -1,0 +1,39 @@
+// What the tests of whole runs share.
+import random
+import /src/nodes/planner { Policy }
+import ./cluster { Cluster, Happening }
+import ./network { Faults }
+import ./run { Setup }
+import ./workload { Demand, Workload }
+
+// Small shards and short lives on a terrible network, so that moves, sales and searches collide.
+pub const stormy = Setup {
+  seed: 0,
+  policy: Policy { servers: 3, capacity: 8, threshold: 60, period_length: 12h },
+  demand: Demand {
+    days: 4,
+    ads_per_day: 30,
+    surge: 3,
+    ad_lifetime: 24h,
+    edits: 60,
+    sales: 40,
+    renewals: 70,
+    searches_per_day: 40,
+    crashes: 70,
+  },
+  faults: Faults { lost: 40, repeated: 30, late: 40, max_delay: 72h },
+  quiet_days: 0,
+}
+
+// All that happens in the setup's run, with no audit or history to add it up.
+pub fn log_of(setup: Setup) -> List<(Moment, Happening)> {
+  var workload = Workload(setup.demand, setup.policy.servers, random.stream(setup.seed, 0))
+  var cluster = Cluster(setup.policy, setup.faults, random.stream(setup.seed, 1))
+  var log = List<(Moment, Happening)>()
+  for day in 0..setup.demand.days + setup.quiet_days {
+    for (at, stimulus) in workload.day(day) { cluster.schedule(at, stimulus) }
+    log.append(cluster.run_for(24h))
+  }
+
+  log
+}
