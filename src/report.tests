@@ -1,5 +1,220 @@
+import /src/nodes/ads { Ad, AdId }
+import /src/nodes/ids { ShardId, inbox }
+import /src/nodes/messages { Event }
+import ./simulation/cluster { Happening }
+import ./simulation/network { Traffic }
+import ./simulation/run { Setup }
+import ./simulation/samples { log_of, stormy }
+import ./simulation/workload { Demand }
+
 expect verdict([Violation { at: Moment.epoch() + 36h, ad: 7, breach: :search_missed }])
   == "Audit FAILED on day 1.5, ad 7: a search missed it\n"
 
 expect wait(59s) == "59.0 s" and wait(90s) == "1.5 min" and wait(90m) == "1.5 h"
 expect spread([9s, 1s, 2s], wait) == "median 2.0 s, longest 9.0 s" and spread([], wait) == "-"
+expect day(Moment.epoch() + 60h) == "2.5" and day(none) == "-" and days(1h) == "0.0"
+expect megabytes(1499) == "1" and megabytes(1500) == "2" and megabytes(1_234_000) == "1,234"
+expect tally([(1000, "sent"), (0, "lost")]) == "1,000 sent, 0 lost"
+
+// The rest works each figure out again from a run's raw log, without its history or its audit.
+
+data Recount { log: List<(Moment, Happening)>, events: List<(Moment, Event)> }
+
+fn Recount.new(setup: Setup) -> Recount {
+  log = log_of(setup)
+  events = log.filter_map(((at, happening)) => if happening is :told(event) {
+    some((at, event))
+  } else {
+    none
+  })
+
+  Recount { log, events }
+}
+
+fn Recount.count(self, is_wanted: fn(Event) -> Bool) -> Int {
+  @events.count(entry => is_wanted(entry.1))
+}
+
+fn Recount.first_time(self, is_wanted: fn(Event) -> Bool) -> Moment? {
+  @events.first_where(entry => is_wanted(entry.1))?.0
+}
+
+fn Recount.period_rows(self) -> List<Text> {
+  @events.filter_map(((at, event)) => {
+    :period_opened(opening) = event else return none
+    period = opening.plan.period
+    hosts = opening.plan.hosts.sorted().map(host => "{host}")
+    rate = if opening.ads_per_day is some(ads) { ads.with_commas() } else { "-" }
+    some("{period} {day(at)} {opening.cause.name} {rate} {hosts.size} {hosts.join(" ")}")
+  })
+}
+
+fn Recount.shard_ids(self) -> List<ShardId> {
+  @events
+    .filter_map(entry => if entry.1 is :shard_opened(id) { id } else { none })
+    .sorted_by(id => (id.period, id.number))
+}
+
+fn Recount.dropped_at(self, id: ShardId) -> Moment? {
+  @first_time(event => event is :shard_dropped(shard, _) and shard == id)
+}
+
+fn Recount.lifetime(self, id: ShardId) -> Duration? {
+  (try @dropped_at(id)) - (try @first_time(event => event == :shard_opened(id)))
+}
+
+// The size of each ad that the wanted shards took before `end`.
+fn Recount.sizes(self, end: Moment, is_wanted: fn(ShardId) -> Bool) -> List<Int> {
+  @events.filter_map(((at, event)) => {
+    if at < end and event is :stored(shard, _, ad) and is_wanted(shard) {
+      Int(ad.kilobytes)
+    } else {
+      none
+    }
+  })
+}
+
+fn Recount.shard_row(self, id: ShardId, end: Moment) -> Text {
+  opened = @first_time(event => event == :shard_opened(id))
+  sealed = @first_time(event => event == :shard_sealed(id))
+  thinned = @first_time(event => event is :move_started(shard, _, :survivor) and shard == id)
+  lived = if @lifetime(id) is some(lifetime) { days(lifetime) } else { "-" }
+  sizes = @sizes(end, shard => shard == id)
+  renewed = @count(event => event is :move_finished(shard, _, :renewed) and shard == id)
+  gathered = @count(event => event is :move_finished(shard, _, :survivor) and shard == id)
+  freed = if @dropped_at(id) is none { "-" } else { megabytes(sizes.sum()) }
+  "{id.period}.{id.number} {id.host} {day(opened)} {day(sealed)} {day(thinned)}"
+    + " {day(@dropped_at(id))} {lived} {sizes.size} {renewed} {gathered} {freed}"
+}
+
+fn Recount.live_ads(self, end: Moment) -> List<Ad> {
+  var ads = Map<AdId, Ad>()
+  for (at, event) in @events {
+    if at >= end { break }
+    match event {
+      :stored(_, source, ad) if source == inbox => ads[ad.id] = ad
+      :changed(change) if change.action is :renew => ads[change.ad].listed_at = at
+      :changed(change) if change.action is :sell => ads.swap_remove(change.ad)
+      else => {}
+    }
+  }
+
+  ads.values().filter(ad => end < ad.listed_at + ad.lifetime)
+}
+
+fn Recount.reclaimed(self, end: Moment) -> Int {
+  dropped = @shard_ids().filter(id => @dropped_at(id) is some(at) and at < end)
+  @sizes(end, shard => dropped.has(shard)).sum()
+}
+
+data Asked { at: Moment, words: Text, shown: Int? = none, took: Duration? = none }
+
+// Searches are numbered from 1, in the order that buyers asked.
+fn Recount.searches(self) -> List<Asked> {
+  var asked = List<Asked>()
+  for (at, happening) in @log {
+    match happening {
+      :asked(:search(query)) =>
+        asked.push(Asked { at, words: "{query.category.name} {query.max_price.with_commas()}" })
+      :told(:search_finished(number, ads)) => {
+        edit search = asked[number - 1]
+        search.shown = ads.size
+        search.took = at - search.at
+      }
+      else => {}
+    }
+  }
+
+  asked
+}
+
+fn Asked.row(self) -> Text {
+  answer = if @shown is some(shown) and @took is some(took) {
+    "{shown} {wait(took)}"
+  } else {
+    "- -"
+  }
+
+  "{day(@at)} {@words} {answer}"
+}
+
+fn Recount.timeline_row(self, from_day: Int, to_day: Int) -> Text {
+  (start, end) = (Moment.epoch() + 24h * from_day, Moment.epoch() + 24h * to_day)
+  shown = @searches().filter(search => start <= search.at < end).filter_map(search => search.shown)
+  live = @live_ads(end)
+  stored = @sizes(end, _ => true).sum() - @reclaimed(end)
+  "{to_day} {shown.size} {shown.sum().with_commas()} {live.size}"
+    + " {megabytes(live.sum(ad => Int(ad.kilobytes)))} {megabytes(stored)} {megabytes(@reclaimed(end))}"
+}
+
+// The network's own test checks its counts.
+fn Recount.total_rows(self, end: Moment, traffic: Traffic) -> List<Text> {
+  posting_waits = @events.filter_map(((at, event)) => {
+    if event is :stored(_, source, ad) and source == inbox { at - ad.listed_at } else { none }
+  })
+
+  waiting = @log.count(entry => entry.1 is :asked(:post(_))) - posting_waits.size
+  actions =
+    @events.filter_map(entry => if entry.1 is :changed(change) { change.action } else { none })
+  reasons =
+    @events.filter_map(entry => if entry.1 is :move_finished(_, _, reason) { reason } else { none })
+  search_waits = @searches().filter_map(search => search.took)
+  lifetimes = @shard_ids().filter_map(id => @lifetime(id))
+  written = @sizes(end, _ => true).sum()
+  [
+    "ads {posting_waits.size} posted, {waiting} waiting, {@live_ads(end).size} live",
+    "posting time {spread(posting_waits, wait)}",
+    "changes {actions.count(action => action is :reprice(_))} edited,"
+      + " {actions.count(action => action is :renew)} renewed,"
+      + " {actions.count(action => action is :sell)} sold",
+    "moves {reasons.count(reason => reason is :renewed)} renewed,"
+      + " {reasons.count(reason => reason is :survivor)} gathered",
+    "searches {search_waits.size} answered, {@searches().size - search_waits.size} waiting",
+    "search time {spread(search_waits, wait)}",
+    "shards {@shard_ids().size} opened, {lifetimes.size} dropped",
+    "shard life {spread(lifetimes, lifetime => "{days(lifetime)} days")}",
+    "space {megabytes(@reclaimed(end))} MB reclaimed of {megabytes(written)} MB written",
+    "messages {traffic.sent.with_commas()} sent, {traffic.lost.with_commas()} lost,"
+      + " {traffic.repeated.with_commas()} repeated, {traffic.late.with_commas()} late",
+    "crashes {@log.count(((at, happening)) => happening is :outage(until) and until > at)}",
+  ]
+}
+
+// A section's lines, less its headings, with one space between words.
+fn rows_of(report: Str, title: Str, headings: Int = 2) -> List<Text> {
+  section = report.split_text("\n\n").first_where(part => part.starts_with(title))
+    else panic("the report has that section")
+  section.lines()[headings..].map(line => line.words().list().join(" "))
+}
+
+test "every figure in the report is what the run's own log adds up to" {
+  set_time_limit(120s)
+
+  // The short runs end in the thick of it. The long ones need two days for each row but the last.
+  quiet_days = each(0, 13)
+  row_ends: List<Int> = if quiet_days == 0 {
+    [0, 1, 2, 3, 4]
+  } else {
+    [0, 2, 4, 6, 8, 10, 12, 14, 16, 17]
+  }
+
+  setup = Setup {
+    ..stormy,
+    seed: each(0..3),
+    demand: Demand { ..stormy.demand, searches_per_day: 12 },
+    quiet_days,
+  }
+
+  outcome = setup.run()
+  report = render(outcome, list_searches: true)
+  recount = Recount(setup)
+  end = Moment.epoch() + 24h * (4 + quiet_days)
+  expect rows_of(report, "Posting periods") == recount.period_rows()
+  expect rows_of(report, "Shard lifetimes")
+    == recount.shard_ids().map(id => recount.shard_row(id, end))
+  expect rows_of(report, "Searches and space")
+    == List.filled_by(row_ends.size - 1, at => recount.timeline_row(row_ends[at], row_ends[at + 1]))
+  expect rows_of(report, "Each search") == recount.searches().map(search => search.row())
+  expect rows_of(report, "Totals", headings: 1)
+    == recount.total_rows(end, outcome.cluster.network.traffic)
+}
