@@ -5,7 +5,7 @@ import ./nodes/planner { Policy }
 import ./nodes/shard { Percent }
 import ./report
 import ./simulation/network { Faults }
-import ./simulation/run { Setup }
+import ./simulation/run { Outcome, Setup }
 import ./simulation/workload { Demand }
 
 // This many days is still within the range of the clock.
@@ -67,8 +67,12 @@ fn Options.setup(self) -> Setup {
 
 fn main() -> u8 {
   options = cli.read<Options>("classifieds") catch e { return cli.report(e) }
-  outcome = options.setup().run()
-  io.write_stdout(report.render(outcome, options.list_searches)) catch e {
+  publish(options.setup().run(), options.list_searches)
+}
+
+// Prints the report, and returns the exit code.
+fn publish(outcome: Outcome, list_searches: Bool) -> u8 {
+  io.write_stdout(report.render(outcome, list_searches)) catch e {
     return io.report(3, "classifieds: output was lost: {e}")
   }
 

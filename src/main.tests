@@ -1,4 +1,5 @@
-import server/scenarios { CommandResult, run_command }
+import server/scenarios { CommandResult, run_command, start_command }
+import ./nodes/samples { sale }
 
 const small_run: [u8] = embed "../test/small-run.txt"
 
@@ -32,5 +33,74 @@ test "a number out of range is refused" with scenarios {
     for option in ["days", "servers", "capacity", "period", "ad-days", "late-hours"] {
       expect run_command("--{option} 0").exit_code == 2
     }
+  })
+}
+
+test "each option sets what it names" {
+  options = Options {
+    seed: 1,
+    days: 2,
+    quiet_days: 3,
+    servers: 4,
+    capacity: 5,
+    period: 6,
+    threshold: 7,
+    ads: 8,
+    surge: 9,
+    ad_days: 10,
+    edits: 11,
+    sales: 12,
+    renewals: 13,
+    searches: 14,
+    crashes: 15,
+    lost: 16,
+    repeated: 17,
+    late: 18,
+    late_hours: 19,
+    list_searches: false,
+  }
+
+  expect options.setup() == Setup {
+    seed: 1,
+    quiet_days: 3,
+    policy: Policy { servers: 4, capacity: 5, threshold: 7, period_length: 144h },
+    demand: Demand {
+      days: 2,
+      ads_per_day: 8,
+      surge: 9,
+      ad_lifetime: 240h,
+      edits: 11,
+      sales: 12,
+      renewals: 13,
+      searches_per_day: 14,
+      crashes: 15,
+    },
+    faults: Faults { lost: 16, repeated: 17, late: 18, max_delay: 19h },
+  }
+}
+
+// No option makes the nodes break a rule, so this tells the audit of a sale that nobody asked for.
+fn main_with_stray_sale() -> u8 {
+  var outcome = Options { days: 1, ads: 3, list_searches: false }.setup().run()
+  outcome.audit.observe(:told(:changed(sale(2))), outcome.cluster.now)
+  publish(outcome, list_searches: false)
+}
+
+test "a broken rule is reported after the figures, and the exit code is 1" with scenarios {
+  scenarios.run(main_with_stray_sale, autostart: false, () => {
+    run = run_command("")
+    expect run.exit_code == 1 and run.stderr == ""
+    expect run.stdout.contains("3 posted") and not run.stdout.contains("kept the rules")
+    expect run.stdout.lines().last()
+      == "Audit FAILED on day 1.0, ad 2: a change took effect unasked, twice, out of order or after the ad had ended"
+  })
+}
+
+test "if nobody is reading the report, that's said, and the exit code is 3" with scenarios {
+  with_tool(() => {
+    tool = start_command("--days 1 --ads 3")
+    tool.close_output()
+    expect tool.wait_for_exit(1s) == 3
+    expect tool.stderr().starts_with("classifieds: output was lost: ")
   })
 }
