@@ -55,4 +55,29 @@ pub fn Outbox.remind(edit self, shard: ShardId, ad: AdId, slot: Slot) {
   @signal(ad, shard, peer, signal)
 }
 
+// The messages that were added after it was `earlier` all pass the test.
+pub spec fn Outbox.gained_only(
+  self,
+  earlier: Outbox,
+  is_allowed: fn(NodeId, Message) -> Bool,
+) -> Bool {
+  every sent in @messages { earlier.messages.has(sent) or is_allowed(sent.0, sent.1) }
+}
+
+// Neither the handoff's safety nor a search's depends on these.
+pub spec fn Message.is_routine(self) -> Bool {
+  self is :change(_) | :confirmed(_) | :load(_) | :plan(_)
+}
+
+// These two are the only signals that custody.stet allows. `slot` is the sender's.
+pub spec fn Transfer.is_reminder(self, to: NodeId, slot: Slot) -> Bool {
+  to == @to.host and slot.reminder() == (@to, @signal)
+}
+
+pub spec fn Transfer.is_reply(self, to: NodeId, heard: Transfer, slot: Slot) -> Bool {
+  to == @to.host
+    and (@ad, @from, @to) == (heard.ad, heard.to, heard.from)
+    and slot.reply(heard.from, heard.signal) == @signal
+}
+
 pub fn Outbox.note(edit self, take event: Event) { @events.push(event) }

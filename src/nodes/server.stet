@@ -1,6 +1,7 @@
-// The rules that a server follows when a message arrives or one of its two timers fires.
+// The rules that a server follows when a message arrives or one of its two timers fires. The claims
+// on its public methods hold it to the steps that custody.stet allows.
 import ./ads { Ad, AdId, Change }
-import ./handoff { Input }
+import ./handoff { Input, Slot }
 import ./ids { NodeId, ShardId, front_end }
 import ./messages { Message, Outbox, Transfer }
 import ./plan { Plan, Router }
@@ -19,8 +20,18 @@ pub type Server {
   departures: Departures = Departures(),
   recent_writes: List<Moment> = [],
 }
+  claim every id, _ in @store.shards { id.host == @id }
+
+  // A shard that's sealed or dropped never opens again.
+  claim every method {
+    @id == old @id and every id: ShardId { not (old @store).is_closed(id) or @store.is_closed(id) }
+  }
 
 pub fn Server.new(id: NodeId, policy: Policy, now: Moment, edit out: Outbox) -> Server {
+  claim result.id == id
+    and every shard: ShardId, ad: AdId { result.store.slot(shard, ad) is :vacant }
+  claim out.gained_only(old out, (_, sent) => sent.is_routine())
+
   var server = Server { id, policy, planner: none }
   if id == planning_server {
     server.planner = Planner(policy, now)
@@ -37,13 +48,64 @@ pub fn Server.new(id: NodeId, policy: Policy, now: Moment, edit out: Outbox) -> 
 
 // Loses everything that's kept only in memory.
 pub fn Server.crash(edit self) {
+  claim identical(@store, old @store)
+
   @router = Router()
   @recent_writes.clear()
   @departures.crash()
   if edit @planner is some(planner) { planner.crash() }
 }
 
+// A slot as a message leaves it. Nothing but a signal or a change touches one.
+spec fn slot_after(store: Store, id: ShardId, ad: AdId, message: Message, now: Moment) -> Slot {
+  slot = store.slot(id, ad)
+  match message {
+    :transfer(heard) if heard.to == id and heard.ad == ad and id.period <= store.period =>
+      slot.after(:signal(heard.from, heard.signal), not store.is_closed(id), now)
+    :change(change) if change.ad == ad => slot.after(:change(change), not store.is_closed(id), now)
+    else => slot
+  }
+}
+
+// A sweep may expire an ad, start to move it, or drop a closed shard's slot that holds none.
+spec fn is_swept(before: Slot, after: Slot, is_closed: Bool, now: Moment) -> Bool {
+  expired = before.after(:expire, false, now)
+  after == before
+    or after == expired
+    or (after is :leaving(_, target) and after == before.after(:move_to(target), false, now))
+    or (after is :vacant and is_closed and not expired.holds_ad())
+}
+
+spec fn is_all_swept(before: Store, after: Store, now: Moment) -> Bool {
+  every id: ShardId, ad: AdId {
+    is_swept(before.slot(id, ad), after.slot(id, ad), after.is_closed(id), now)
+  }
+}
+
+spec fn is_routine_or_reminder(store: Store, to: NodeId, message: Message) -> Bool {
+  message.is_routine()
+    or (message is :transfer(sent) and sent.is_reminder(to, store.slot(sent.from, sent.ad)))
+}
+
+// It comes from the slot that has just heard the signal, in a shard whose period has begun here.
+spec fn Server.is_own_reply(self, heard: Transfer, to: NodeId, message: Message) -> Bool {
+  heard.to.host == @id
+    and heard.to.period <= @store.period
+    and message is :transfer(sent)
+    and sent.is_reply(to, heard, @store.slot(heard.to, heard.ad))
+}
+
 pub fn Server.receive(edit self, message: Message, now: Moment, edit out: Outbox) {
+  claim every id: ShardId, ad: AdId {
+    @store.slot(id, ad) == slot_after(old @store, id, ad, message, now)
+  }
+
+  claim out.gained_only(old out, (to, sent) => match message {
+    :transfer(heard) => sent.is_routine() or @is_own_reply(heard, to, sent)
+    :search_request(_, _) => sent is :search_reply(_, _, _)
+    else => sent.is_routine()
+  })
+
   match message {
     :transfer(transfer) => @receive_transfer(transfer, now, edit out)
     :change(change) => @receive_change(change, now, edit out)
@@ -58,6 +120,8 @@ pub fn Server.receive(edit self, message: Message, now: Moment, edit out: Outbox
 
 // The frequent timer, which repeats whatever hasn't been answered.
 pub fn Server.retry(self, edit out: Outbox) {
+  claim out.gained_only(old out, (to, sent) => is_routine_or_reminder(@store, to, sent))
+
   for id, shard in @store.shards {
     for ad in shard.transfers { out.remind(id, ad, shard.slot(ad)) }
   }
@@ -65,11 +129,14 @@ pub fn Server.retry(self, edit out: Outbox) {
 
 // The slow timer, which expires and moves ads, drops finished shards and reports the load.
 pub fn Server.sweep(edit self, now: Moment, edit out: Outbox) {
-  for id in @store.shards.keys() {
-    for ad in @store.shards[id].ads(ad => ad.is_expired(now)) {
-      @apply(id, ad.id, :expire, now, edit out)
-    }
+  claim is_all_swept(old @store, @store, now)
+  claim out.gained_only(old out, (to, sent) => is_routine_or_reminder(@store, to, sent))
 
+  for id in @store.shards.keys() {
+    invariant is_all_swept(old @store, @store, now)
+    invariant out.gained_only(old out, (to, sent) => is_routine_or_reminder(@store, to, sent))
+
+    @expire_ads(id, now, edit out)
     @start_moves(id, now, edit out)
     if @store.drop_if_finished(id) is some(shard) { out.note(:shard_dropped(id, shard.kilobytes)) }
   }
@@ -79,10 +146,28 @@ pub fn Server.sweep(edit self, now: Moment, edit out: Outbox) {
   @announce_plan(edit out)
 }
 
+fn Server.expire_ads(edit self, id: ShardId, now: Moment, edit out: Outbox) {
+  claim is_all_swept(old @store, @store, now)
+  claim out.gained_only(old out, (_, sent) => sent.is_routine())
+
+  for ad in @store.shards[id].ads(ad => ad.is_expired(now)) {
+    invariant is_all_swept(old @store, @store, now)
+    invariant out.gained_only(old out, (_, sent) => sent.is_routine())
+
+    @apply(id, ad.id, :expire, now, edit out)
+  }
+}
+
 fn Server.start_moves(edit self, id: ShardId, now: Moment, edit out: Outbox) {
+  claim is_all_swept(old @store, @store, now)
+  claim out.gained_only(old out, (to, sent) => is_routine_or_reminder(@store, to, sent))
+
   shard = @store.shards[id]
   due = shard.ads(ad => shard.move_reason(ad) is not none and not shard.transfers.has(ad.id))
   for ad in due {
+    invariant is_all_swept(old @store, @store, now)
+    invariant out.gained_only(old out, (to, sent) => is_routine_or_reminder(@store, to, sent))
+
     target = @router.next_target(id) else return
     @apply(id, ad.id, :move_to(target), now, edit out)
     out.remind(id, ad.id, @store.slot(id, ad.id))
@@ -90,6 +175,9 @@ fn Server.start_moves(edit self, id: ShardId, now: Moment, edit out: Outbox) {
 }
 
 fn Server.receive_transfer(edit self, transfer: Transfer, now: Moment, edit out: Outbox) {
+  // It would refuse on behalf of a shard that it knows nothing about.
+  require transfer.to.host == @id
+
   // The offer has overtaken its plan. A refusal has to be final, so wait for the sender to retry.
   if transfer.to.period > @store.period { return }
 
@@ -100,7 +188,25 @@ fn Server.receive_transfer(edit self, transfer: Transfer, now: Moment, edit out:
 
 // There's no directory of ads, so every shard is asked, and the one where the ad is live acts.
 fn Server.receive_change(edit self, change: Change, now: Moment, edit out: Outbox) {
-  for id in @store.shards.keys() {
+  claim every id: ShardId, ad: AdId {
+    @store.slot(id, ad) == slot_after(old @store, id, ad, :change(change), now)
+  }
+
+  claim out.gained_only(old out, (_, sent) => sent.is_routine())
+
+  ids = @store.shards.keys()
+  for done, id in ids {
+    invariant every shard: ShardId, ad: AdId {
+      @store.slot(shard, ad)
+        == if ids[..done].has(shard) {
+          slot_after(old @store, shard, ad, :change(change), now)
+        } else {
+          (old @store).slot(shard, ad)
+        }
+    }
+
+    invariant out.gained_only(old out, (_, sent) => sent.is_routine())
+
     @apply(id, change.ad, :change(change), now, edit out)
     if @store.slot(id, change.ad).confirms(change) { out.send(front_end, :confirmed(change)) }
   }
@@ -108,6 +214,16 @@ fn Server.receive_change(edit self, change: Change, now: Moment, edit out: Outbo
 
 // Every change to a slot goes through here, so that none escapes the bookkeeping.
 fn Server.apply(edit self, id: ShardId, ad: AdId, input: Input, now: Moment, edit out: Outbox) {
+  spec was = old @store
+  claim @store.slot(id, ad) == was.slot(id, ad).after(input, not was.is_closed(id), now)
+    or (input is :move_to(_) and @store.slot(id, ad) == was.slot(id, ad))
+  claim every shard: ShardId, other: AdId {
+    (shard == id and other == ad) or @store.slot(shard, other) == was.slot(shard, other)
+  }
+
+  claim @store.period == was.period
+  claim out.gained_only(old out, (_, sent) => sent.is_routine())
+
   before = @store.slot(id, ad)
   @store.apply(id, ad, input, now)
   after = @store.slot(id, ad)
@@ -142,6 +258,9 @@ fn Server.move_reason(self, id: ShardId, ad: Ad) -> MoveReason {
 }
 
 fn Server.follow(edit self, plan: Plan, now: Moment, edit out: Outbox) {
+  claim every id: ShardId, ad: AdId { @store.slot(id, ad) == (old @store).slot(id, ad) }
+  claim out.messages == old out.messages
+
   @router.learn(plan)
   if plan.period <= @store.period { return }
 
