@@ -1,5 +1,6 @@
 // The front end, which carries out what sellers and buyers ask by sending messages until they're
-// answered.
+// answered. The claims on its public methods hold its inbox to the steps that custody.stet allows a
+// closed shard, which drops each slot as soon as it holds no ad.
 import ./ads { Action, Ad, AdId, Change, Query }
 import ./handoff { Slot }
 import ./ids { NodeId, inbox }
@@ -26,12 +27,42 @@ pub type Front {
 }
 
 pub fn Front.new(policy: Policy) -> Front {
+  claim result.posts.is_empty()
+
   var front = Front { servers: policy.server_ids() }
   front.router.learn(policy.first_plan())
   front
 }
 
+fn Front.slot(self, ad: AdId) -> Slot { @posts.get(ad) else :vacant }
+
+// The slot is as it was, or has started to move.
+spec fn is_offered(before: Slot, after: Slot, now: Moment) -> Bool {
+  after == before
+    or (after is :leaving(_, target) and after == before.after(:move_to(target), false, now))
+}
+
+// What it may send without having heard a signal.
+spec fn Front.may_send(self, to: NodeId, message: Message) -> Bool {
+  match message {
+    :transfer(sent) => sent.from == inbox and sent.is_reminder(to, @slot(sent.ad))
+    :search_request(_, _) => true
+    else => message.is_routine()
+  }
+}
+
+// Each ad has to be posted with an id of its own.
 pub fn Front.submit(edit self, command: Command, now: Moment, edit out: Outbox) {
+  claim every id: AdId {
+    if command is :post(ad) and ad.id == id {
+      is_offered(:live(ad), @slot(id), now)
+    } else {
+      @slot(id) == (old self).slot(id)
+    }
+  }
+
+  claim out.gained_only(old out, (to, sent) => @may_send(to, sent))
+
   match command {
     :post(ad) => {
       @posts[ad.id] = :live(ad)
@@ -53,7 +84,30 @@ pub fn Front.submit(edit self, command: Command, now: Moment, edit out: Outbox) 
   }
 }
 
+spec fn Front.slot_after(self, heard: Transfer, now: Moment) -> Slot {
+  @slot(heard.ad).after(:signal(heard.from, heard.signal), false, now)
+}
+
 pub fn Front.receive(edit self, message: Message, now: Moment, edit out: Outbox) {
+  claim every ad: AdId {
+    if message is :transfer(heard) and heard.ad == ad {
+      after = (old self).slot_after(heard, now)
+      @slot(ad) == if after.holds_ad() { after } else { :vacant }
+    } else {
+      @slot(ad) == (old self).slot(ad)
+    }
+  }
+
+  claim out.gained_only(old out, (to, sent) => {
+    if message is :transfer(heard) {
+      heard.to == inbox
+        and sent is :transfer(reply)
+        and reply.is_reply(to, heard, (old self).slot_after(heard, now))
+    } else {
+      @may_send(to, sent)
+    }
+  })
+
   match message {
     :transfer(transfer) => @receive_transfer(transfer, now, edit out)
     :plan(plan) => @router.learn(plan)
@@ -68,6 +122,9 @@ pub fn Front.receive(edit self, message: Message, now: Moment, edit out: Outbox)
 
 // The timer, which repeats whatever hasn't been answered.
 pub fn Front.retry(edit self, now: Moment, edit out: Outbox) {
+  claim every ad: AdId { is_offered((old self).slot(ad), @slot(ad), now) }
+  claim out.gained_only(old out, (to, sent) => @may_send(to, sent))
+
   for ad in @posts.keys() { @offer(ad, now, edit out) }
   for search, _ in @searches { @ask(search, edit out) }
   for ad in @backlogs.filter_map((ad, backlog) => if now >= backlog.retry_at { ad } else { none }) {
@@ -90,9 +147,10 @@ fn Front.offer(edit self, ad: AdId, now: Moment, edit out: Outbox) {
 }
 
 fn Front.receive_transfer(edit self, transfer: Transfer, now: Moment, edit out: Outbox) {
+  require transfer.to == inbox
+
   if transfer.signal is :refused { @router.avoid(transfer.from) }
-  before = @posts.get(transfer.ad) else :vacant
-  after = before.after(:signal(transfer.from, transfer.signal), is_open: false, now)
+  after = @slot(transfer.ad).after(:signal(transfer.from, transfer.signal), is_open: false, now)
   if after.holds_ad() { @posts[transfer.ad] = after } else { @posts.swap_remove(transfer.ad) }
   out.reply(transfer, after)
 }
