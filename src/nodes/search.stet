@@ -20,32 +20,60 @@ pub type Reply =
   | found(round: Int, ads: List<Ad>)
   | forgotten(round: Int, fresh: Mark)
 
-data Departure { ad: Ad, left_at: Moment }
+pub data Departure { ad: Ad, left_at: Moment }
 
 // A server's side of a search. The mark is on disk, and the ads are only in memory.
-pub type Departures { pub readonly mark: Mark = 0, recent: Deque<Departure> = Deque() }
+pub type Departures {
+  pub readonly mark: Mark = 0,
+  pub readonly history: ProofOnly<List<Departure>> = proof_only([]),  // even the forgotten ones
+  recent: Deque<Departure> = Deque(),
+}
+  claim @recent.size <= @mark and @mark == @history.size
+  claim every at in 0..@recent.size { @recent[at] == @history[@mark - @recent.size + at] }
 
 pub fn Departures.new() -> Departures { Departures {} }
 
 pub fn Departures.add(edit self, ad: Ad, now: Moment) {
+  claim @history == old @history + [Departure { ad, left_at: now }]
+
   @mark += 1
+  @history = proof_only(@history + [Departure { ad, left_at: now }])
   @recent.push_back(Departure { ad, left_at: now })
 }
 
 pub fn Departures.trim(edit self, now: Moment) {
-  @recent.retain(departure => now - departure.left_at <= departure_memory)
+  while @recent.first() is some(oldest) and now - oldest.left_at > departure_memory {
+    @recent.pop_front()
+  }
 }
 
 pub fn Departures.crash(edit self) { @recent.clear() }
 
+// Whether one of them was of this ad, and it matched when it left.
+pub spec fn has_match(departures: [Departure], query: Query, ad: Ad) -> Bool {
+  departures.any(departure => departure.ad == ad and query.matches(ad, departure.left_at))
+}
+
+pub spec fn Departures.after(self, mark: Mark) -> [Departure] {
+  @history[min(max(mark, 0), @history.size)..]
+}
+
 // The ads that have left since the mark, or none if any have been forgotten. Each is matched as of
 // when it left, because it may have been renewed elsewhere before this copy expired.
 pub fn Departures.since(self, mark: Mark, query: Query) -> List<Ad>? {
-  count = @mark - mark
-  if count > @recent.size { return none }
+  claim if result is some(ads) {
+    every ad: Ad { ads.has(ad) == has_match(@after(mark), query, ad) }
+  }
+
+  oldest = @mark - @recent.size
+  if mark < oldest { return none }
   var ads = List<Ad>()
-  for at in @recent.size - count..@recent.size {
-    departure = @recent[at]
+  for at in mark..@mark {
+    invariant every ad: Ad {
+      ads.has(ad) == has_match(@after(mark)[..at - mark], query, ad)
+    }
+
+    departure = @recent[at - oldest]
     if query.matches(departure.ad, departure.left_at) { ads.push(departure.ad) }
   }
 

@@ -1,12 +1,12 @@
 // The rules that a server follows when a message arrives or one of its two timers fires. The claims
 // on its public methods hold it to the steps that custody.stet allows.
-import ./ads { Ad, AdId, Change }
+import ./ads { Ad, AdId, Change, Query }
 import ./handoff { Input, Slot }
 import ./ids { NodeId, ShardId, front_end }
 import ./messages { Message, Outbox, Transfer }
 import ./plan { Plan, Router }
 import ./planner { Load, Opening, Planner, Policy, planning_server }
-import ./search { Departures, Reply, Request }
+import ./search { Departure, Departures, Mark, Reply, Request, has_match }
 import ./shard { MoveReason }
 import ./store { Store }
 
@@ -27,9 +27,14 @@ pub type Server {
     @id == old @id and every id: ShardId { not (old @store).is_closed(id) or @store.is_closed(id) }
   }
 
+  claim every method except [receive, receive_transfer, apply] {
+    @departures.history == old @departures.history
+  }
+
 pub fn Server.new(id: NodeId, policy: Policy, now: Moment, edit out: Outbox) -> Server {
   claim result.id == id
     and every shard: ShardId, ad: AdId { result.store.slot(shard, ad) is :vacant }
+  claim result.departures.history.is_empty()
   claim out.gained_only(old out, (_, sent) => sent.is_routine())
 
   var server = Server { id, policy, planner: none }
@@ -95,6 +100,26 @@ spec fn Server.is_own_reply(self, heard: Transfer, to: NodeId, message: Message)
     and sent.is_reply(to, heard, @store.slot(heard.to, heard.ad))
 }
 
+// The departure that's owed when a slot changes.
+spec fn departed(before: Slot, after: Slot, now: Moment) -> [Departure] {
+  if before is :leaving(ad, _) and after is :moved { [Departure { ad, left_at: now }] } else { [] }
+}
+
+spec fn Server.has_seen(self, ad: Ad, query: Query, since: Mark, now: Moment) -> Bool {
+  has_match(@departures.after(since), query, ad) or (@store.holds(ad) and query.matches(ad, now))
+}
+
+spec fn Server.is_true_answer(self, request: Request, reply: Reply, now: Moment) -> Bool {
+  match (request, reply) {
+    (:mark, :marked(mark)) => mark == @departures.history.size
+    (:scan(asked, _, _), :forgotten(round, mark)) =>
+      round == asked and mark == @departures.history.size
+    (:scan(asked, query, since), :found(round, ads)) => round == asked
+      and every ad: Ad { ads.has(ad) == @has_seen(ad, query, since, now) }
+    else => false
+  }
+}
+
 pub fn Server.receive(edit self, message: Message, now: Moment, edit out: Outbox) {
   claim every id: ShardId, ad: AdId {
     @store.slot(id, ad) == slot_after(old @store, id, ad, message, now)
@@ -102,9 +127,19 @@ pub fn Server.receive(edit self, message: Message, now: Moment, edit out: Outbox
 
   claim out.gained_only(old out, (to, sent) => match message {
     :transfer(heard) => sent.is_routine() or @is_own_reply(heard, to, sent)
-    :search_request(_, _) => sent is :search_reply(_, _, _)
+    :search_request(asked, request) => sent is :search_reply(search, server, reply)
+      and (search, server) == (asked, @id)
+      and @is_true_answer(request, reply, now)
     else => sent.is_routine()
   })
+
+  // Each ad that leaves is recorded, and nothing else is.
+  claim @departures.history
+    == old @departures.history + match message {
+      :transfer(heard) =>
+        departed((old @store).slot(heard.to, heard.ad), @store.slot(heard.to, heard.ad), now)
+      else => []
+    }
 
   match message {
     :transfer(transfer) => @receive_transfer(transfer, now, edit out)
@@ -134,6 +169,7 @@ pub fn Server.sweep(edit self, now: Moment, edit out: Outbox) {
 
   for id in @store.shards.keys() {
     invariant is_all_swept(old @store, @store, now)
+    invariant @departures.history == old @departures.history
     invariant out.gained_only(old out, (to, sent) => is_routine_or_reminder(@store, to, sent))
 
     @expire_ads(id, now, edit out)
@@ -152,6 +188,7 @@ fn Server.expire_ads(edit self, id: ShardId, now: Moment, edit out: Outbox) {
 
   for ad in @store.shards[id].ads(ad => ad.is_expired(now)) {
     invariant is_all_swept(old @store, @store, now)
+    invariant @departures.history == old @departures.history
     invariant out.gained_only(old out, (_, sent) => sent.is_routine())
 
     @apply(id, ad.id, :expire, now, edit out)
@@ -166,6 +203,7 @@ fn Server.start_moves(edit self, id: ShardId, now: Moment, edit out: Outbox) {
   due = shard.ads(ad => shard.move_reason(ad) is not none and not shard.transfers.has(ad.id))
   for ad in due {
     invariant is_all_swept(old @store, @store, now)
+    invariant @departures.history == old @departures.history
     invariant out.gained_only(old out, (to, sent) => is_routine_or_reminder(@store, to, sent))
 
     target = @router.next_target(id) else return
@@ -222,6 +260,8 @@ fn Server.apply(edit self, id: ShardId, ad: AdId, input: Input, now: Moment, edi
   }
 
   claim @store.period == was.period
+  claim @departures.history
+    == old @departures.history + departed(was.slot(id, ad), @store.slot(id, ad), now)
   claim out.gained_only(old out, (_, sent) => sent.is_routine())
 
   before = @store.slot(id, ad)
@@ -297,13 +337,16 @@ fn Server.receive_load(edit self, load: Load, now: Moment, edit out: Outbox) {
 }
 
 fn Server.announce_plan(self, edit out: Outbox) {
+  claim out.gained_only(old out, (_, sent) => sent.is_routine())
+
   planner = @planner else return
   for node in front_end..=@policy.servers { out.send(node, :plan(planner.plan)) }
 }
 
 fn Server.answer(self, request: Request, now: Moment) -> Reply {
+  claim @is_true_answer(request, result, now)
+
   :scan(round, query, since) = request else return :marked(@departures.mark)
-  var found = @departures.since(since, query) else return :forgotten(round, @departures.mark)
-  for _, shard in @store.shards { found.append(shard.ads(ad => query.matches(ad, now))) }
-  :found(round, found)
+  departed = @departures.since(since, query) else return :forgotten(round, @departures.mark)
+  :found(round, departed + @store.matching(query, now))
 }

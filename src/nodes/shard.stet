@@ -19,6 +19,9 @@ pub type Shard {
   claim every ad: AdId {
     @transfers.has(ad) == (@slots.get(ad) else :vacant).is_in_transfer()
   }
+  claim every id, slot in @slots {
+    if slot.ad() is some(ad) { ad.id == id }
+  }
   claim @slots.size < @capacity or (@slots.size == @capacity and @sealed_at is not none)
 
 pub fn Shard.new(capacity: Capacity, threshold: Percent) -> Shard { Shard { capacity, threshold } }
@@ -27,6 +30,10 @@ pub fn Shard.slot(self, ad: AdId) -> Slot { @slots.get(ad) else :vacant }
 
 // This includes ads that are arriving or leaving.
 pub fn Shard.ads(self, is_wanted: fn(Ad) -> Bool) -> List<Ad> {
+  claim every ad: Ad {
+    result.has(ad) == (@slot(ad.id).ad() == ad and is_wanted(ad))
+  }
+
   @slots.filter_map((_, slot) => if slot.ad() is some(ad) and is_wanted(ad) { ad } else { none })
 }
 
@@ -45,6 +52,7 @@ pub fn Shard.move_reason(self, ad: Ad) -> MoveReason? {
 
 // The only way to change a slot. A move that has no reason does nothing.
 pub fn Shard.apply(edit self, id: AdId, input: Input, now: Moment) {
+  require if input is :signal(_, :offer(ad)) { ad.id == id } else { true }
   claim @slot(id) == (old self).slot(id).after(input, (old self).is_open(), now)
     or (input is :move_to(_) and @slot(id) == (old self).slot(id))
   claim every other: AdId { other == id or @slot(other) == (old self).slot(other) }

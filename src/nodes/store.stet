@@ -1,5 +1,5 @@
 // The shards on one server's disk. Its claims hold it to the steps that custody.stet allows.
-import ./ads { AdId }
+import ./ads { Ad, AdId, Query }
 import ./handoff { Input, Slot }
 import ./ids { ShardId }
 import ./shard { Capacity, Percent, Shard }
@@ -27,6 +27,19 @@ pub fn Store.new() -> Store { Store {} }
 
 pub fn Store.slot(self, id: ShardId, ad: AdId) -> Slot {
   if @shards.get(id) is some(shard) { shard.slot(ad) } else { :vacant }
+}
+
+pub spec fn Store.holds(self, ad: Ad) -> Bool {
+  any _, shard in @shards { shard.slot(ad.id).ad() == ad }
+}
+
+// This includes ads that are arriving or leaving.
+pub fn Store.matching(self, query: Query, now: Moment) -> List<Ad> {
+  claim every ad: Ad { result.has(ad) == (@holds(ad) and query.matches(ad, now)) }
+
+  var found = List<Ad>()
+  for _, shard in @shards { found.append(shard.ads(ad => query.matches(ad, now))) }
+  found
 }
 
 // A dropped shard leaves no record. It's known by being absent from a period that has begun.
