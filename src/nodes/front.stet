@@ -25,9 +25,17 @@ pub type Front {
   last_revision: Int = 0,
   last_search: SearchId = 0,
 }
+  // No number is used twice, so a late reply can't be taken for a newer search's.
+  claim every id, _ in @searches { id <= @last_search }
+  claim every method {
+    @last_search >= old @last_search and @servers == old @servers
+  }
 
 pub fn Front.new(policy: Policy) -> Front {
-  claim result.posts.is_empty()
+  claim result.posts.is_empty() and result.searches.is_empty()
+  claim every server: NodeId {
+    result.servers.has(server) == (1 <= server <= policy.servers)
+  }
 
   var front = Front { servers: policy.server_ids() }
   front.router.learn(policy.first_plan())
@@ -46,7 +54,8 @@ spec fn is_offered(before: Slot, after: Slot, now: Moment) -> Bool {
 spec fn Front.may_send(self, to: NodeId, message: Message) -> Bool {
   match message {
     :transfer(sent) => sent.from == inbox and sent.is_reminder(to, @slot(sent.ad))
-    :search_request(_, _) => true
+    :search_request(id, request) =>
+      @searches.get(id) is some(search) and search.may_ask(to, request)
     else => message.is_routine()
   }
 }
@@ -61,7 +70,18 @@ pub fn Front.submit(edit self, command: Command, now: Moment, edit out: Outbox) 
     }
   }
 
+  claim every id: SearchId {
+    if command is :search(query) and id == old @last_search + 1 {
+      @searches.get(id) is some(search) and identical(search, Search(query, @servers))
+    } else {
+      identical(@searches.get(id), (old @searches).get(id))
+    }
+  }
+
   claim out.gained_only(old out, (to, sent) => @may_send(to, sent))
+  claim every event in out.events {
+    (old out.events).has(event) or event is :search_started(_, _)
+  }
 
   match command {
     :post(ad) => {
@@ -108,6 +128,24 @@ pub fn Front.receive(edit self, message: Message, now: Moment, edit out: Outbox)
     }
   })
 
+  // A search changes only by hearing its own replies, and is shown only once it's complete.
+  claim every id: SearchId {
+    if message is :search_reply(asked, server, reply)
+        and asked == id
+        and (old @searches).get(id) is some(search) {
+      if @searches.get(id) is some(next) { identical(next, search.after(server, reply)) }
+    } else {
+      identical(@searches.get(id), (old @searches).get(id))
+    }
+  }
+
+  claim out.events == old out.events
+    or (message is :search_reply(id, server, reply)
+      and (old @searches).get(id) is some(search)
+      and search.after(server, reply).waiting_for.is_empty()
+      and out.events
+        == old out.events + [:search_finished(id, search.after(server, reply).results())])
+
   match message {
     :transfer(transfer) => @receive_transfer(transfer, now, edit out)
     :plan(plan) => @router.learn(plan)
@@ -123,6 +161,7 @@ pub fn Front.receive(edit self, message: Message, now: Moment, edit out: Outbox)
 // The timer, which repeats whatever hasn't been answered.
 pub fn Front.retry(edit self, now: Moment, edit out: Outbox) {
   claim every ad: AdId { is_offered((old self).slot(ad), @slot(ad), now) }
+  claim identical(@searches, old @searches) and out.events == old out.events
   claim out.gained_only(old out, (to, sent) => @may_send(to, sent))
 
   for ad in @posts.keys() { @offer(ad, now, edit out) }

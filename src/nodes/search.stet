@@ -82,12 +82,12 @@ pub fn Departures.since(self, mark: Mark, query: Query) -> List<Ad>? {
 
 // The front end's side.
 pub type Search {
-  query: Query,
-  servers: List<NodeId>,
-  waiting_for: Set<NodeId>,
-  round: Int = 0,  // Round 0 collects the marks.
-  marks: Map<NodeId, Mark> = Map(),
-  found: Map<AdId, Ad> = Map(),
+  pub readonly query: Query,
+  pub readonly servers: List<NodeId>,
+  pub readonly waiting_for: Set<NodeId>,
+  pub readonly round: Int = 0,  // Round 0 collects the marks.
+  pub readonly marks: Map<NodeId, Mark> = Map(),
+  pub readonly found: Map<AdId, Ad> = Map(),
 }
   claim every id, ad in @found { ad.id == id }
 
@@ -95,8 +95,18 @@ pub fn Search.new(query: Query, servers: [NodeId]) -> Search {
   Search { query, servers, waiting_for: Set.of(servers) }
 }
 
+pub spec fn Search.may_ask(self, server: NodeId, request: Request) -> Bool {
+  match request {
+    :mark => true
+    :scan(round, query, since) =>
+      round == @round and round != 0 and query == @query and @marks.get(server) == since
+  }
+}
+
 // The requests that haven't been answered. It's safe to send them any number of times.
 pub fn Search.requests(self) -> List<(NodeId, Request)> {
+  claim every (server, request) in result { @may_ask(server, request) }
+
   @waiting_for.map(server => {
     (server, if @round == 0 { Request.mark } else { Request.scan(@round, @query, @marks[server]) })
   })
@@ -105,6 +115,8 @@ pub fn Search.requests(self) -> List<(NodeId, Request)> {
 pub type Progress = waiting | next_round | finished
 
 pub fn Search.hear(edit self, server: NodeId, reply: Reply) -> Progress {
+  claim if result is :finished { @waiting_for.is_empty() }
+
   if not @waiting_for.has(server) { return :waiting }
   match reply {
     :marked(mark) if @round == 0 => {
@@ -126,6 +138,13 @@ pub fn Search.hear(edit self, server: NodeId, reply: Reply) -> Progress {
   }
 }
 
+// `hear`, in a form that a claim can call.
+pub fn Search.after(self, server: NodeId, reply: Reply) -> Search {
+  var next = copy self
+  _ = next.hear(server, reply)
+  next
+}
+
 fn Search.start_round(edit self) -> Progress {
   @round += 1
   @waiting_for = Set.of(@servers)
@@ -141,6 +160,7 @@ fn Search.keep_newest(edit self, ad: Ad) {
 pub fn Search.results(self) -> List<Ad> {
   // No ad is shown twice.
   claim every i in 0..result.size, j in 0..i { result[i].id != result[j].id }
+  claim every ad: Ad { result.has(ad) == (@found.get(ad.id) == ad) }
 
   @found.values()
 }
