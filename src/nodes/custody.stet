@@ -87,7 +87,9 @@ spec fn World.refuses(self, shard: ShardId) -> Bool {
   @slot(shard) is :vacant and @closed.has(shard)
 }
 
-spec fn World.has_let_go(self, shard: ShardId) -> Bool { @slot(shard) is :moved or @refuses(shard) }
+pub spec fn World.has_let_go(self, shard: ShardId) -> Bool {
+  @slot(shard) is :moved or @refuses(shard)
+}
 
 spec fn World.is_slot_sound(self, shard: ShardId) -> Bool {
   match @slot(shard) {

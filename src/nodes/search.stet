@@ -4,6 +4,7 @@
 // after. So a search first collects a mark from every server, and only then reads them all. Each
 // answers with the ads that it holds, and those that have left it since its mark. Between the last
 // mark and the first read every live ad was on some server, so that server reports it.
+// sightings.stet proves this.
 import ./ads { Ad, AdId, Query }
 import ./ids { NodeId }
 
@@ -125,7 +126,7 @@ pub fn Search.hear(edit self, server: NodeId, reply: Reply) -> Progress {
       if @waiting_for.is_empty() { @start_round() } else { :waiting }
     }
     :found(round, ads) if round == @round => {
-      for ad in ads { @keep_newest(ad) }
+      keep_newest(edit @found, ads)
       @waiting_for.swap_remove(server)
       if @waiting_for.is_empty() { :finished } else { :waiting }
     }
@@ -152,9 +153,17 @@ fn Search.start_round(edit self) -> Progress {
   :next_round
 }
 
-fn Search.keep_newest(edit self, ad: Ad) {
-  if @found.get(ad.id) is some(known) and known.revision >= ad.revision { return }
-  @found[ad.id] = ad
+fn keep_newest(edit found: Map<AdId, Ad>, ads: [Ad]) {
+  claim every id: AdId {
+    found.has(id) == ((old found).has(id) or ads.any(ad => ad.id == id))
+  }
+
+  claim every id, ad in found { (old found).get(id) == ad or (ads.has(ad) and ad.id == id) }
+
+  for ad in ads {
+    if found.get(ad.id) is some(known) and known.revision >= ad.revision { continue }
+    found[ad.id] = ad
+  }
 }
 
 pub fn Search.results(self) -> List<Ad> {
