@@ -30,6 +30,13 @@ pub fn Ad.allows(self, change: Change, now: Moment) -> Bool {
 pub fn Ad.changed(self, change: Change, now: Moment) -> Ad? {
   claim (result is none) == (change.action is :sell)
 
+  // An edit changes only the price, and a renewal only when the lifetime began.
+  claim if result is some(ad) {
+    Ad { ..ad, price: @price, listed_at: @listed_at, revision: @revision } == self
+      and ad.price == (if change.action is :reprice(price) { price } else { @price })
+      and ad.listed_at == if change.action is :renew { now } else { @listed_at }
+  }
+
   // No change takes effect twice.
   claim if result is some(ad) {
     ad.id == @id and every later: Moment { not ad.allows(change, later) }
@@ -43,5 +50,9 @@ pub fn Ad.changed(self, change: Change, now: Moment) -> Ad? {
 }
 
 pub fn Query.matches(self, ad: Ad, now: Moment) -> Bool {
+  // The proofs about searches mean this by "matches".
+  claim result
+    == (ad.category == @category and ad.price <= @max_price and now < ad.listed_at + ad.lifetime)
+
   ad.category == @category and ad.price <= @max_price and not ad.is_expired(now)
 }

@@ -53,6 +53,14 @@ pub fn Slot.after(self, input: Input, is_open: Bool, now: Moment) -> Slot {
     self is :live(ad) and now >= ad.listed_at + ad.lifetime
   }
 
+  // A new change always takes effect on an ad that's live and isn't moving.
+  claim if self is :live(ad)
+      and input is :change(change)
+      and change.revision > ad.revision
+      and now < ad.listed_at + ad.lifetime {
+    result.ad() == ad.changed(change, now) and result.confirms(change)
+  }
+
   match (self, input) {
     (:live(ad), :move_to(target)) => :leaving(ad, target)
     (:vacant, :signal(sender, :offer(ad))) if is_open => :arriving(ad, sender)
