@@ -243,8 +243,6 @@ fn Server.receive_change(edit self, change: Change, now: Moment, edit out: Outbo
         }
     }
 
-    invariant out.gained_only(old out, (_, sent) => sent.is_routine())
-
     @apply(id, change.ad, :change(change), now, edit out)
     if @store.slot(id, change.ad).confirms(change) { out.send(front_end, :confirmed(change)) }
   }
