@@ -21,6 +21,8 @@
 4. A shard is dropped only when it has no live ads and no unfinished transfers.
 5. A shard is emptied early only when its live share is below the threshold.
 6. Once its ads are gone, a shard's space does come back.
+7. What I ask for takes effect, unless something holds it up until my ad ends. Nothing else does.
+8. A period is sized from the ads that really came, even if their shards have since been dropped.
 
 ## Other rules that a user would notice
 - An ad's lifetime starts when it's submitted, but it can be found only once a shard has taken it.

@@ -31,24 +31,55 @@ src/nodes/ has the rules for the servers and the front end, which do no I/O. src
 network, the sellers and buyers, and the audit. [NOTES.md](NOTES.md) has what the spec left open.
 
 ## What's proved
-- Under the transfer rules, with any number of shards and any lost, repeated or late messages, a
-  sold ad never comes back. An ad that hasn't been sold or expired is always held somewhere, can be
-  changed in at most one shard, and has no out-of-date copy in any.
-  [custody.stet](src/nodes/custody.stet) proves this of the rules that the nodes run, and a server's
-  store is proved to change ads only by them. Passing messages to and from them is only tested.
+These hold for any number of servers and shards, through crashes and any lost, repeated or late
+messages.
+- A sold ad never comes back. An ad that hasn't been sold or expired is always held somewhere, can
+  be changed in at most one shard, and has no out-of-date copy in any. See
+  [custody.stet](src/nodes/custody.stet).
+- A search that finishes shows every ad that a shard had taken when it began, and that stayed live
+  and matched throughout, however the ad moved. It shows no ad twice. It shows one only as it was
+  listed, live and matching, at some moment of the search, and so none that was sold before it
+  began. See [sightings.stet](src/nodes/sightings.stet).
+- The servers and the front end's inbox change an ad only by the transfer rules, and each signal
+  that they send is the slot's own reply or reminder. A server records every ad that leaves it, and
+  tells a search exactly what it holds or has let go since the mark, or else that it has forgotten.
+  The front end shows a search only when no server's answer is outstanding.
+- A new edit, renewal or sale takes effect, as asked, when it reaches the server where its ad is
+  live and isn't moving.
 - A store drops a shard only when it has no live ads or unfinished transfers, and never reopens one.
 - An ad starts to leave a shard only if it was renewed after the seal, or the live share is below
   the threshold.
-- A search's results never have the same ad twice.
 - For the traffic that's expected, a period gets the fewest shards that will do, within the limit on
-  growth. Estimating that traffic and choosing hosts are only tested. Whole runs, with crashes and
-  lost reports, compare each period's estimate and size with the ads that really came.
+  growth.
 
-## What's only tested or checked
-- That a search misses no live ad, and shows no sold, expired or outdated one, isn't proved. An audit
-  checks every search, move and drop of every run against its own plain list of ads, and the tests
-  run it on small clusters with very bad networks.
-- The audit also knows what each seller asked for. Nothing else may take effect, and a request may
-  wait for three hours only if a crash, a move, a refusal or a lost or late message was in its way.
-- That searches finish, that all the space comes back, and the report's figures
-  are only tested.
+### Where the proofs stop
+- The first two are proved of a model of the cluster, which runs the real transfer rules and the
+  real `Search`. The third is proved of the real nodes, and says that they take only the model's
+  steps. That those claims and the model describe the same steps has been read over, and isn't
+  proved.
+- They assume that each ad is posted once with an id of its own, that shards are hosted only by the
+  servers that a search asks, and that the network delivers only what was sent. A node checks on
+  every call that a signal is addressed to it, and a shard that an offer carries the right ad.
+- They say what can't happen, and not that anything finishes. Nodes that sent nothing would meet
+  them.
+- Nothing is proved of the simulator, the audit or the report.
+
+## What's checked in every run
+An audit keeps its own plain list of ads, and calls none of the nodes' rules.
+- It checks every search against that list.
+- Only what a seller asked for may take effect, and in the order asked. A post or a change has to
+  take effect within three hours, unless its ad ends first. A crash, a lost or late plan or load
+  report, and a move, a refusal or a lost or late message of that ad each start the three hours
+  again. So on a very bad network this check seldom bites.
+- An ad may move only if it was renewed after the seal, or its shard is sealed and below the
+  threshold. A shard may be dropped only with no live ad, and no unfinished move or posting.
+
+It sees commands, crashes and lost messages for itself. For when an ad was stored, changed or moved,
+and when a shard was sealed or dropped, it has the servers' word.
+
+## What's only tested
+- That searches finish, that renewed ads and survivors do move, and that all the space comes back.
+- Estimating traffic. Whole runs, with crashes and lost reports, compare each period's estimate,
+  size and end with the ads that really came. Choosing hosts is tested only on examples.
+- The report. Its figures are worked out again from a run's raw log, apart from the counts of
+  messages, which the network's own test checks. Each exit code has a test.

@@ -92,7 +92,8 @@ test "a broken rule is reported after the figures, and the exit code is 1" with 
     expect run.exit_code == 1 and run.stderr == ""
     expect run.stdout.contains("3 posted") and not run.stdout.contains("kept the rules")
     expect run.stdout.lines().last()
-      == "Audit FAILED on day 1.0, ad 2: a change took effect unasked, twice, out of order or after the ad had ended"
+      == "Audit FAILED on day 1.0, ad 2:"
+        + " a change took effect unasked, twice, out of order or after the ad had ended"
   })
 }
 

@@ -17,9 +17,13 @@ pub fn Setup.run(self) -> Outcome {
   var audit = Audit(@policy.threshold), history = History {}
   for day in 0..@demand.days + @quiet_days {
     for (at, stimulus) in workload.day(day) { cluster.schedule(at, stimulus) }
-    for (at, happening) in cluster.run_for(24h) {
-      audit.observe(happening, at)
-      if happening is :told(event) { history.observe(event, at) }
+
+    // An hour at a time, since a bad network's log of a whole day is large.
+    for _ in 0..24 {
+      for (at, happening) in cluster.run_for(1h) {
+        audit.observe(happening, at)
+        if happening is :told(event) { history.observe(event, at) }
+      }
     }
 
     history.end_day(audit.take_stock(cluster.now))
