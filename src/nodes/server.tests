@@ -109,11 +109,11 @@ test "a shard that fills and is dropped within its period still counts in the lo
   load = Load { server: 1, measured_at: at(2h), period: 1, filled: 1, writes: 2 }
   expect server.swept(2h).has(:load(load)) and server.store.shards.is_empty()
 
-  // A day's writes are only in memory, and the count starts again with each period.
+  // A crash loses neither count, and `filled` starts again with each period.
   server.crash()
-  expect server.swept(2h).has(:load(Load { ..load, writes: 0 }))
+  expect server.swept(2h).has(:load(load))
   _ = server.given(second_plan, 2h)
-  expect server.swept(2h).has(:load(Load { ..load, period: 2, filled: 0, writes: 0 }))
+  expect server.swept(2h).has(:load(Load { ..load, period: 2, filled: 0 }))
 }
 
 test "a load counts the ads that were taken or changed in the last day" {
