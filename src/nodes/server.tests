@@ -124,3 +124,37 @@ test "a load counts the ads that were taken or changed in the last day" {
 
   expect writes == [2, 1, 0]
 }
+
+type Hours = Int where 0 <= it <= 30
+type Episode = post | edit_last | wait(Hours) | crash
+
+fn Server.take_post(edit self, ad: Ad, time: Duration) {
+  for signal in [Signal.offer(ad), Signal.released] {
+    _ = @given(:transfer(Transfer { ad: ad.id, from: inbox, to: older, signal }), time)
+  }
+}
+
+test "each load counts the real writes, whatever came between" (episodes: List<Episode>) {
+  var out = Outbox {}, time = 0s, last_ad = 0, written_at = List<Duration>()
+  var server = Server(1, Policy { ..policy, capacity: episodes.size + 1 }, at(0s), edit out)
+  for index, episode in episodes {
+    match episode {
+      :post => {
+        last_ad += 1
+        server.take_post(Ad { ..car(last_ad), lifetime: 31h * episodes.size }, time)
+        written_at.push(time)
+      }
+      :edit_last => if last_ad > 0 {
+        change = Change { ad: last_ad, revision: index, action: :reprice(1) }
+        _ = server.given(:change(change), time)
+        written_at.push(time)
+      }
+      :wait(hours) => time += 1h * hours
+      :crash => server.crash()
+    }
+
+    writes = written_at.count(written => written > time - 24h)
+    load = Load { server: 1, measured_at: at(time), period: 1, filled: last_ad, writes }
+    expect server.swept(time).has(:load(load))
+  }
+}
