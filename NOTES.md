@@ -37,6 +37,7 @@
   Once it's back, it listens for an hour before it ends a period for its age alone.
 - A period's traffic is all the ads that its shards took, as of each server's last report that
   arrived. So it can be short by the last hour's ads, or by more after an outage.
+- A server's writes are the ads that it took or changed, and a crash doesn't reset their count.
 - Expiry, moves and drops happen in an hourly sweep, though an expired ad leaves searches at once.
 - Simulated ads last from half to one and a half times `--ad-days`, and one in twenty lasts four
   times that. Each takes 50 to 999 kB. A crash lasts up to four hours. The front end doesn't crash.

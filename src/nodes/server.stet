@@ -18,7 +18,7 @@ pub type Server {
   filled: Int = 0,  // ads taken in this period, even by shards that have since been dropped
   router: Router = Router(),
   departures: Departures = Departures(),
-  recent_writes: List<Moment> = [],
+  recent_writes: List<Moment> = [],  // on disk, so that a crash doesn't make it look idle
 }
   claim every id, _ in @store.shards { id.host == @id }
 
@@ -56,7 +56,6 @@ pub fn Server.crash(edit self) {
   claim identical(@store, old @store)
 
   @router = Router()
-  @recent_writes.clear()
   @departures.crash()
   if edit @planner is some(planner) { planner.crash() }
 }
