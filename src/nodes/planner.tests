@@ -67,3 +67,17 @@ test "after its own crash, the planner hears from the others and remembers those
   expect planner.report(1, 97h, 60)
     == Opening { plan: Plan { period: 2, hosts: [1, 2, 1] }, cause: :aged, ads_per_day: 48 }
 }
+
+test "a period that fills just after the planner's crash isn't all given to the first to report" {
+  var planner = three_servers()
+  for server in 1..=3 { _ = planner.report(server, 44h, 75) }
+  planner.crash()
+  expect planner.report(2, 48h, 90, writes: 500)?.plan.hosts == [1, 3, 1, 3, 1, 3]
+}
+
+test "a period that fills before a server's first report doesn't pass that server over" {
+  var planner =
+    Planner(Policy { servers: 5, capacity: 1, threshold: 25, period_length: 1h }, at(0s))
+  for server in 1..=3 { _ = planner.report(server, 48m, 1, writes: 1) }
+  expect planner.report(4, 48m, 1, writes: 1)?.plan.hosts.has(5) == true
+}
