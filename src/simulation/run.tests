@@ -1,3 +1,5 @@
+import /src/nodes/ads { AdId }
+import /src/nodes/ids { NodeId }
 import /src/nodes/planner { Cause, Opening }
 import /src/nodes/shard { Percent }
 import ./samples { log_of, stormy }
@@ -144,4 +146,77 @@ test "each period is sized from the traffic that really came, through crashes an
   })
 
   expect causes.has(:filled) and causes.has(:aged)
+}
+
+// What each server really did in a run.
+data Activity {
+  writes: List<(Moment, NodeId)> = [],
+  homes: Map<AdId, NodeId> = Map(),
+  outages: List<(NodeId, Moment, Moment)> = [],  // from and until
+}
+
+fn Activity.new(setup: Setup) -> Activity {
+  var workload = Workload(setup.demand, setup.policy.servers, random.stream(setup.seed, 0))
+  var activity = Activity {}
+  for day in 0..setup.demand.days + setup.quiet_days {
+    for (at, stimulus) in workload.day(day) {
+      if stimulus is :crash(server, downtime) { activity.outages.push((server, at, at + downtime)) }
+    }
+  }
+
+  activity
+}
+
+fn Activity.writes_between(self, server: NodeId, start: Moment, end: Moment) -> Int {
+  @writes.count(((at, host)) => host == server and start < at <= end)
+}
+
+// No host may end up busier than a server that has been up all along would be with one more shard.
+// The planner's figures are from some time after `heard_until`.
+fn Activity.check_hosts(self, next: Opening, servers: Int, heard_until: Moment, now: Moment) {
+  hosts = next.plan.hosts
+  rate = next.ads_per_day else panic("only the first period has no traffic to go by")
+  each_brings = max(rate / hosts.size, 1)
+  busiest = Set.of(hosts).map(host => {
+    least = @writes_between(host, now - 24h, heard_until - 1ms)
+    least + each_brings * (hosts.count(other => other == host) - 1)
+  })
+
+  for server in 1..=servers {
+    if @outages.any(
+      ((down, from, until)) => down == server and from <= now and until > heard_until
+    ) {
+      continue
+    }
+
+    most = @writes_between(server, heard_until - 24h, now)
+    expect busiest.all(load => load <= most + each_brings * hosts.count(host => host == server))
+  }
+}
+
+test "each period goes to the servers that really were quietest, whichever have crashed" {
+  set_time_limit(120s)
+  setup = Setup {
+    ..stormy,
+    seed: each(0..12),
+    policy: Policy { ..stormy.policy, servers: 5, capacity: each(1, 8), period_length: 6h },
+    demand: Demand { ..stormy.demand, ads_per_day: 120, searches_per_day: 0, crashes: 100 },
+    faults: Faults { ..stormy.faults, lost: 0, late: 0 },
+  }
+
+  var activity = Activity(setup), calm_since = Moment.epoch(), heard_until = Moment.epoch()
+  for (now, happening) in log_of(setup) {
+    if now - calm_since >= report_round { heard_until = now - report_round }
+    match happening {
+      :outage(until) => calm_since = max(calm_since, until)
+      :told(:stored(shard, _, ad)) => {
+        activity.homes[ad.id] = shard.host
+        activity.writes.push((now, shard.host))
+      }
+      :told(:changed(change)) => activity.writes.push((now, activity.homes[change.ad]))
+      :told(:period_opened(next)) if next.cause is not :start =>
+        activity.check_hosts(next, setup.policy.servers, heard_until, now)
+      else => {}
+    }
+  }
 }
