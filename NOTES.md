@@ -34,7 +34,8 @@
 - The first period has one shard on each server. A later one has at least one shard, and at most
   four times as many as the last. A server that has been silent for three hours gets none.
 - Only server 1 opens periods. While it's down the current shards go on filling, and then ads wait.
-  Once it's back, it listens for an hour before it ends a period for its age alone.
+  Once it's back, it listens for an hour before it ends a period for its age alone. If one fills in
+  that hour, only a server that was already silent before the crash is left out.
 - A period's traffic is all the ads that its shards took, as of each server's last report that
   arrived. So it can be short by the last hour's ads, or by more after an outage.
 - A server's writes are the ads that it took or changed, and a crash doesn't reset their count.

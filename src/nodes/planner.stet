@@ -36,7 +36,8 @@ pub type Planner {
   pub readonly plan: Plan,
   opened_at: Moment,
   listening_since: Moment?,  // none from a crash until the next report
-  loads: Map<NodeId, Load> = Map(),
+  informed_at: Moment,       // when it last heard a report after listening for a whole hour
+  loads: Map<NodeId, Load>,
 }
 
 // With no traffic to go by, each server gets one shard. Every node starts out knowing this plan.
@@ -45,7 +46,19 @@ pub fn Policy.first_plan(self) -> Plan { Plan { period: 1, hosts: @server_ids() 
 pub fn Policy.server_ids(self) -> List<NodeId> { List.filled_by(@servers, at => at + 1) }
 
 pub fn Planner.new(policy: Policy, now: Moment) -> Planner {
-  Planner { policy, plan: policy.first_plan(), opened_at: now, listening_since: now }
+  // Every server starts out idle, and none has been silent yet.
+  loads = Map.of(policy.server_ids(), server => {
+    (server, Load { server, measured_at: now, period: 1, filled: 0, writes: 0 })
+  })
+
+  Planner {
+    policy,
+    plan: policy.first_plan(),
+    opened_at: now,
+    listening_since: now,
+    informed_at: now,
+    loads,
+  }
 }
 
 // The plan and the reports are on disk, so a server's traffic still counts if it's down by then.
@@ -59,6 +72,9 @@ pub fn Planner.hear(edit self, load: Load, now: Moment) -> Opening? {
   listening_since = @listening_since else now
   @listening_since = listening_since
 
+  // Just after a crash every other server looks silent, so they're judged as they were before it.
+  if now - listening_since >= report_interval { @informed_at = now }
+
   loads = @loads.values()
   filled = loads.filter(each => each.period == @plan.period).sum(each => each.filled)
   age = now - @opened_at
@@ -68,7 +84,7 @@ pub fn Planner.hear(edit self, load: Load, now: Moment) -> Opening? {
   expected = filled * (@policy.period_length / 1m) / minutes
   count = shard_count(expected, @policy.capacity, @plan.hosts.size)
   ads_per_day = filled * (24h / 1m) / minutes
-  reachable = loads.filter(each => now - each.measured_at <= max_silence)
+  reachable = loads.filter(each => @informed_at - each.measured_at <= max_silence)
   @plan = Plan { period: @plan.period + 1, hosts: choose_hosts(reachable, count, ads_per_day) }
   @opened_at = now
   Opening { plan: @plan, cause, ads_per_day }
@@ -77,7 +93,7 @@ pub fn Planner.hear(edit self, load: Load, now: Moment) -> Opening? {
 fn Planner.cause_to_open(self, filled: Int, age: Duration, listened: Duration) -> Cause? {
   if 100 * filled >= fill_percent * @policy.capacity * @plan.hosts.size { return :filled }
 
-  // Just after a crash every other server looks silent, and an old period can wait to hear them.
+  // Just after a crash the reports are out of date, and an old period can wait for new ones.
   if age >= @policy.period_length and listened >= report_interval { :aged } else { none }
 }
 
