@@ -1,4 +1,4 @@
-import /src/nodes/ads { Action, Query }
+import /src/nodes/ads { Action, Ad, Query }
 import /src/nodes/samples { any_car, at, car }
 
 // Ads 1 to 10 are posted at the start, and all but the first expire at 100h.
@@ -71,4 +71,17 @@ test "on a good network, only a crash excuses a wait" {
   expect log.count(entry => entry.1 is :asked(:post(_))) == 10
   expect log.filter(entry => entry.1 is not :told(_) | :asked(:post(_)))
     == [(at(1h), :outage(at(6h))), (at(2h), :asked(:change(2, 100h, :sell)))]
+}
+
+test "a renewed ad finds a shard with room, though new ads fill several each hour" {
+  policy = Policy { servers: 1, capacity: 1, threshold: 0, period_length: 168h }
+  var cluster =
+    Cluster(policy, Faults { lost: 0, repeated: 0, late: 0, max_delay: 1h }, random.new(1))
+  for id in 1..=400 {
+    ad = Ad { ..car(id), listed_at: at(15m * id) }
+    cluster.schedule(ad.listed_at, :command(:post(ad)))
+  }
+
+  cluster.schedule(at(30h), :command(:change(1, 100h, :renew)))
+  expect cluster.run_for(54h).any(entry => entry.1 is :told(:move_finished(_, 1, :renewed)))
 }
