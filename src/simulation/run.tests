@@ -1,5 +1,6 @@
-import /src/nodes/ads { AdId }
-import /src/nodes/ids { NodeId }
+import /src/nodes/ads { Ad, AdId }
+import /src/nodes/ids { NodeId, ShardId }
+import /src/nodes/messages { Event }
 import /src/nodes/planner { Cause, Opening }
 import /src/nodes/shard { Percent }
 import ./samples { log_of, stormy }
@@ -218,5 +219,85 @@ test "each period goes to the servers that really were quietest, whichever have 
         activity.check_hosts(next, setup.policy.servers, heard_until, now)
       else => {}
     }
+  }
+}
+
+data Tenancy { ads: Map<AdId, Ad> = Map(), taken: Int = 0, sealed_at: Moment? = none }
+
+// Which shard has each unsold ad, by a run's events.
+data Tenancies {
+  shards: Map<ShardId, Tenancy> = Map(),
+  homes: Map<AdId, ShardId> = Map(),
+  newest_period: Int = 1,
+}
+
+fn Tenancies.observe(edit self, event: Event, now: Moment) {
+  match event {
+    :period_opened(opening) => @newest_period = opening.plan.period
+    :shard_opened(shard) => @shards[shard] = Tenancy {}
+    :shard_sealed(shard) => @shards[shard].sealed_at = now
+    :stored(shard, _, ad) => {
+      @shards[shard].ads[ad.id] = ad
+      @shards[shard].taken += 1
+      @homes[ad.id] = shard
+    }
+    :move_finished(shard, ad, _) => @shards[shard].ads.swap_remove(ad)
+    :changed(change) => {
+      edit ads = @shards[@homes[change.ad]].ads
+      if change.action is :renew { ads[change.ad].listed_at = now }
+      if change.action is :sell { ads.swap_remove(change.ad) }
+    }
+    else => {}
+  }
+}
+
+// The live ads that should move, and have a newer period to go to.
+fn Tenancies.due(self, threshold: Int, now: Moment) -> List<(ShardId, AdId)> {
+  var due = List<(ShardId, AdId)>()
+  for shard, tenancy in @shards {
+    sealed_at = tenancy.sealed_at else continue
+    if shard.period == @newest_period { continue }
+    live = tenancy.ads.values().filter(ad => now < ad.listed_at + ad.lifetime)
+    is_thin = 100 * live.size < threshold * tenancy.taken
+    for ad in live {
+      if is_thin or ad.listed_at > sealed_at { due.push((shard, ad.id)) }
+    }
+  }
+
+  due
+}
+
+test "on a perfect network, every renewed ad and survivor moves on within a day" {
+  set_time_limit(120s)
+  setup = Setup {
+    ..stormy,
+    policy: Policy {
+      servers: each(1, 5, 30),
+      capacity: each(1, 2, 8, 50),
+      threshold: 60,
+      period_length: 96h,
+    },
+    demand: Demand {
+      ..stormy.demand,
+      days: 8,
+      ads_per_day: 60,
+      surge: 1,
+      ad_lifetime: 48h,
+      searches_per_day: 0,
+      crashes: 0,
+    },
+    faults: Faults { ..stormy.faults, lost: 0, late: 0 },
+  }
+
+  var tenancies = Tenancies {}
+  var due_since = Map<(ShardId, AdId), Moment>()
+  var checked_at = Moment.epoch()
+  for (now, happening) in log_of(setup) {
+    if happening is :told(event) { tenancies.observe(event, now) }
+    if now - checked_at < 1h { continue }
+    checked_at = now
+    due_since =
+      Map.of(tenancies.due(setup.policy.threshold, now), due => (due, due_since.get(due) else now))
+    expect due_since.filter((_, since) => now - since > 24h).keys() == []
   }
 }
