@@ -40,6 +40,8 @@
   arrived. So it can be short by the last hour's ads, or by more after an outage.
 - A server's writes are the ads that it took or changed, and a crash doesn't reset their count.
 - Expiry, moves and drops happen in an hourly sweep, though an expired ad leaves searches at once.
+- A move that a full shard refuses is tried at another in the next sweep. An ad can't move within
+  its own period, so one that's due waits for the next.
 - Simulated ads last from half to one and a half times `--ad-days`, and one in twenty lasts four
   times that. Each takes 50 to 999 kB. A crash lasts up to four hours. The front end doesn't crash.
 - A run stops at the end of its last day, and reports unfinished posts and searches as waiting.

@@ -13,8 +13,8 @@ shard  server  opened  sealed  thinned  dropped  lived  ads  renewed  gathered  
   2.1       2     1.6     3.6      3.7      3.7    2.1   12        0         1         6
   2.2       1     1.6     3.6      3.6      3.7    2.1   11        0         1         8
   2.3       2     1.6     3.6      3.7      3.7    2.1    9        0         1         5
-  3.1       2     3.6     5.6        -      6.7    3.1    2        0         0         1
-  3.2       1     3.6     5.6        -      7.0    3.4    1        0         0         1
+  3.1       2     3.6     5.6        -      6.7    3.1    1        0         0         1
+  3.2       1     3.6     5.6        -      7.0    3.4    2        0         0         1
   4.1       1     5.6     7.6        -      7.6    2.0    0        0         0         0
   5.1       1     7.6       -        -        -      -    0        0         0         -
 

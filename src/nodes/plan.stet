@@ -1,4 +1,5 @@
 // A posting period's shards, and how a sender spreads ads among them.
+import random
 import ./ids { NodeId, ShardId }
 
 pub data Plan { period: Int, hosts: List<NodeId> }  // There's one host for each shard.
@@ -16,6 +17,16 @@ pub fn Router.learn(edit self, plan: Plan) {
   if plan.period > @period {
     self = Router { period: plan.period, open: Deque.of(plan.shards()) }
   }
+}
+
+// A server tries each ad only once an hour. If all went through the shards in the same order, one
+// that had fallen behind would meet only those that the others had filled. The time is in the seed
+// so that after a crash it doesn't follow its own trail either.
+pub fn Router.learn_shuffled(edit self, plan: Plan, server: NodeId, now: Moment) {
+  if plan.period <= @period { return }
+  var shards = plan.shards(), rng = random.stream(now.ms(), server)
+  rng.shuffle(edit shards)
+  self = Router { period: plan.period, open: Deque.of(shards) }
 }
 
 pub fn Router.avoid(edit self, closed: ShardId) { @open.retain(shard => shard != closed) }
