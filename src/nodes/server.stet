@@ -231,6 +231,9 @@ fn Server.receive_change(edit self, change: Change, now: Moment, edit out: Outbo
 
   claim out.gained_only(old out, (_, sent) => sent.is_routine())
 
+  // Shards that never took the ad cost it nothing, however many there are.
+  claim before Server.apply(_, id, ad, _, _, _) { (old @store).slot(id, ad) is not :vacant }
+
   ids = @store.shards.keys()
   for done, id in ids {
     invariant every shard: ShardId, ad: AdId {
