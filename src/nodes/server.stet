@@ -223,7 +223,7 @@ fn Server.receive_transfer(edit self, transfer: Transfer, now: Moment, edit out:
   out.reply(transfer, @store.slot(transfer.to, transfer.ad))
 }
 
-// There's no directory of ads, so every shard is asked, and the one where the ad is live acts.
+// Every server is sent each change, and only the shard where the ad is live acts on it.
 fn Server.receive_change(edit self, change: Change, now: Moment, edit out: Outbox) {
   claim every id: ShardId, ad: AdId {
     @store.slot(id, ad) == slot_after(old @store, id, ad, :change(change), now)
@@ -234,7 +234,7 @@ fn Server.receive_change(edit self, change: Change, now: Moment, edit out: Outbo
   // Shards that never took the ad cost it nothing, however many there are.
   claim before Server.apply(_, id, ad, _, _, _) { (old @store).slot(id, ad) is not :vacant }
 
-  ids = @store.shards.keys()
+  ids = @store.takers(change.ad)
   for done, id in ids {
     invariant every shard: ShardId, ad: AdId {
       @store.slot(shard, ad)

@@ -1,5 +1,6 @@
 // The shards on one server's disk. Its claims hold it to the steps that custody.stet allows.
 import ./ads { Ad, AdId, Query }
+import ./directory { Directory }
 import ./handoff { Input, Slot }
 import ./ids { ShardId }
 import ./shard { Capacity, Percent, Shard }
@@ -7,8 +8,10 @@ import ./shard { Capacity, Percent, Shard }
 pub type Store {
   pub readonly period: Int = 0,  // the newest that has begun here
   pub readonly shards: Map<ShardId, Shard> = Map(),
+  directory: Directory = Directory(),
 }
   claim every id, _ in @shards { id.period <= @period }
+  claim every id: ShardId, ad: AdId { @directory.has(ad, id) == (@slot(id, ad) is not :vacant) }
 
   // A shard that's sealed or dropped never opens again.
   claim every method {
@@ -27,6 +30,14 @@ pub fn Store.new() -> Store { Store {} }
 
 pub fn Store.slot(self, id: ShardId, ad: AdId) -> Slot {
   if @shards.get(id) is some(shard) { shard.slot(ad) } else { :vacant }
+}
+
+// The shards that took the ad, even if it has since left or ended.
+pub fn Store.takers(self, ad: AdId) -> List<ShardId> {
+  claim every id: ShardId { result.has(id) == (@slot(id, ad) is not :vacant) }
+  claim every i in 0..result.size, j in 0..i { result[i] != result[j] }
+
+  @directory.shards_of(ad)
 }
 
 pub spec fn Store.holds(self, ad: Ad) -> Bool {
@@ -70,10 +81,14 @@ pub fn Store.apply(edit self, id: ShardId, ad: AdId, input: Input, now: Moment) 
     (shard == id and other == ad) or @slot(shard, other) == (old self).slot(shard, other)
   }
 
-  if edit @shards.get(id) is some(shard) { shard.apply(ad, input, now) }
+  edit shard = @shards.get(id) else return
+  shard.apply(ad, input, now)
+  if shard.slot(ad) is not :vacant { @directory.add(ad, id) }
 }
 
 // Returns the shard if it was dropped.
 pub fn Store.drop_if_finished(edit self, id: ShardId) -> Shard? {
-  if @shards[id].can_be_dropped() { @shards.swap_remove(id) } else { none }
+  if not @shards[id].can_be_dropped() { return none }
+  @directory.remove(@shards[id].slots.keys(), id)
+  @shards.swap_remove(id)
 }
