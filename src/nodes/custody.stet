@@ -3,7 +3,7 @@
 //
 // It follows one ad, since slots for different ads don't affect each other. A signal that was ever
 // sent may be delivered at any time, any number of times or never, which also covers a crash.
-// `starts_sound` and `stays_sound` are an induction, and the two proofs after them say what it
+// `starts_sound` and `stays_sound` are an induction, and the proofs after them say what it
 // gives. The claims in server.stet and front.stet say that the nodes take only these steps.
 import ./ads { Ad }
 import ./handoff { Input, Signal, Slot }
@@ -145,4 +145,22 @@ pub proof fn sold_ad_never_returns(world: World, shard: ShardId, step: Step) {
   }
 
   claim if world.listing is none { not world.slot(shard).holds_ad() and next.listing is none }
+}
+
+// The proofs above take `listing` on trust. It changes only as a newer change asks, while the ad is
+// live, and otherwise ends only once the ad's time is up.
+pub proof fn listing_changes_only_for_a_reason(world: World, shard: ShardId, step: Step) {
+  require world.is_sound()
+
+  spec next = world.after(shard, step)
+  claim if world.listing is some(ad) and next.listing != ad {
+    step is :apply(input, now)
+      and if now < ad.listed_at + ad.lifetime {
+        input is :change(change)
+          and change.revision > ad.revision
+          and next.listing == ad.changed(change, now)
+      } else {
+        next.listing is none
+      }
+  }
 }
