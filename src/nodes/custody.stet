@@ -3,8 +3,8 @@
 //
 // It follows one ad, since slots for different ads don't affect each other. A signal that was ever
 // sent may be delivered at any time, any number of times or never, which also covers a crash.
-// `starts_sound` and `stays_sound` are an induction, and the proofs after them say what it
-// gives. The claims in server.stet and front.stet say that the nodes take only these steps.
+// `starts_sound` and `stays_sound` are an induction, and the proofs after them say what it gives.
+// The claims in server.stet and front.stet say that the nodes take only these steps.
 import ./ads { Ad }
 import ./handoff { Input, Signal, Slot }
 import ./ids { ShardId }

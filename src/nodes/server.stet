@@ -22,6 +22,10 @@ pub type Server {
 }
   claim every id, _ in @store.shards { id.host == @id }
 
+  // Every shard is held to the threshold that the server was started with.
+  claim every _, shard in @store.shards { shard.threshold == @policy.threshold }
+  claim every method { @policy == old @policy }
+
   // A shard that's sealed or dropped never opens again.
   claim every method {
     @id == old @id and every id: ShardId { not (old @store).is_closed(id) or @store.is_closed(id) }
@@ -33,6 +37,7 @@ pub type Server {
 
 pub fn Server.new(id: NodeId, policy: Policy, now: Moment, edit out: Outbox) -> Server {
   claim result.id == id
+    and result.policy == policy
     and every shard: ShardId, ad: AdId { result.store.slot(shard, ad) is :vacant }
   claim result.departures.history.is_empty()
   claim out.gained_only(old out, (_, sent) => sent.is_routine())
