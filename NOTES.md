@@ -13,6 +13,18 @@
   that an offer hasn't reached yet may be dropped, and the offer is then refused.
 - **What does a crash lose?** We take it that a server loses its memory and keeps its disk, and
   that each step is on disk before its messages go out. All nodes read one clock.
+- **Should the report count changes that never took effect?** It doesn't. With `--lost 90`, about
+  700 of the default run's renewals and 1,100 of its sales lapse, and only the smaller totals show
+  it. Nor can the audit tell those from ones that were ignored, since any lost plan or load report
+  excuses every wait. It could be made to excuse only the ads that are being posted or moved.
+- **Should retries slow down when nothing answers?** Posts, moves and searches are retried every
+  minute without end, so with `--lost 100` a run's time grows with the square of its days: 20 days
+  take 20 seconds, and `--late 100` is slower still. Backing off would make those runs quick, but
+  would lengthen the waits on a network that's merely bad.
+- **Should a search give up?** It doesn't. It starts again if a server has forgotten an ad that left
+  over a day ago, so with `--lost 95` some take more than a week. A longer memory would help.
+- **How many servers should be allowed?** The option goes up to a million, but each server keeps the
+  whole first plan, which has a shard for each. 10,000 need 4 GB, and many more run out of memory.
 
 ## Rules that must always hold
 1. A search shows each live ad that matches, once, even while the ad is moving.
@@ -23,6 +35,8 @@
 6. Once its ads are gone, a shard's space does come back.
 7. What I ask for takes effect, unless something holds it up until my ad ends. Nothing else does.
 8. A period is sized from the ads that really came, even if their shards have since been dropped.
+9. A crash doesn't make a busy server look idle, or make the others look silent.
+10. An ad that's due to move isn't left behind while newer shards have room.
 
 ## Other rules that a user would notice
 - An ad's lifetime starts when it's submitted, but it can be found only once a shard has taken it.
@@ -44,5 +58,8 @@
   its own period, so one that's due waits for the next.
 - Simulated ads last from half to one and a half times `--ad-days`, and one in twenty lasts four
   times that. Each takes 50 to 999 kB. A crash lasts up to four hours. The front end doesn't crash.
+- `--edits`, `--sales` and `--renewals` are chances in each of an ad's lifetimes. `--repeated` is a
+  share of the messages that aren't lost, and `--late` of the copies that arrive.
+- The report's `thinned` is when a shard's first survivor set out, and `-` if none did.
 - A run stops at the end of its last day, and reports unfinished posts and searches as waiting.
 - Options that are counts go up to a million, which keeps dates within the clock's range.

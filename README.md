@@ -13,7 +13,8 @@ and reports the searches, each shard's lifetime and the space reclaimed.
     tmp/main --help
 
 The same options always give the same report. It exits with 1 if the audit finds a broken rule,
-2 for a bad option and 3 if output was lost. A million ads take about a minute.
+2 for a bad option and 3 if output was lost. A million ads take about a minute. With `--lost` or
+`--late` near 100, keep `--days` small. Thousands of servers take gigabytes. NOTES.md says why.
 
 ## How it works
 - **Opening.** A period ends when its shards are 80% full or `--period` days old. The next gets
@@ -34,8 +35,8 @@ network, the sellers and buyers, and the audit. [NOTES.md](NOTES.md) has what th
 These hold for any number of servers and shards, through crashes and any lost, repeated or late
 messages.
 - A sold ad never comes back. An ad that hasn't been sold or expired is always held somewhere, can
-  be changed in at most one shard, and has no out-of-date copy in any. See
-  [custody.stet](src/nodes/custody.stet).
+  be changed in at most one shard, and has no out-of-date copy in any. Only a newer change alters
+  it, and none revives it once it has expired. See [custody.stet](src/nodes/custody.stet).
 - A search that finishes shows every ad that a shard had taken when it began, and that stayed live
   and matched throughout, however the ad moved. It shows no ad twice. It shows one only as it was
   listed, live and matching, at some moment of the search, and so none that was sold before it
@@ -48,9 +49,9 @@ messages.
   live and isn't moving.
 - A store drops a shard only when it has no live ads or unfinished transfers, and never reopens one.
 - An ad starts to leave a shard only if it was renewed after the seal, or the live share is below
-  the threshold.
-- For the traffic that's expected, a period gets the fewest shards that will do, within the limit on
-  growth.
+  the threshold that the server was given. That the seal's time is recorded rightly is only audited.
+- The formula for a period's size gives the fewest shards that will do for the expected traffic,
+  within the limit on growth. Estimating that traffic and opening that many shards are only tested.
 
 ### Where the proofs stop
 - The first two are proved of a model of the cluster, which runs the real transfer rules and the
@@ -70,7 +71,7 @@ An audit keeps its own plain list of ads, and calls none of the nodes' rules.
 - Only what a seller asked for may take effect, and in the order asked. A post or a change has to
   take effect within three hours, unless its ad ends first. A crash, a lost or late plan or load
   report, and a move, a refusal or a lost or late message of that ad each start the three hours
-  again. So on a very bad network this check seldom bites.
+  again. So by `--lost 30` this check has all but stopped.
 - An ad may move only if it was renewed after the seal, or its shard is sealed and below the
   threshold. A shard may be dropped only with no live ad, and no unfinished move or posting.
 
@@ -78,8 +79,10 @@ It sees commands, crashes and lost messages for itself. For when an ad was store
 and when a shard was sealed or dropped, it has the servers' word.
 
 ## What's only tested
-- That searches finish, that renewed ads and survivors do move, and that all the space comes back.
-- Estimating traffic. Whole runs, with crashes and lost reports, compare each period's estimate,
-  size and end with the ads that really came. Choosing hosts is tested only on examples.
+- That searches finish, and that all the space comes back.
+- That renewed ads and survivors do move. On a perfect network, each has to within a day of being
+  due, once there's a newer period.
+- Planning. Whole runs, with crashes and lost reports, compare each period's estimate, size and end
+  with the ads that really came. Others, with crashes, compare its hosts with the real writes.
 - The report. Its figures are worked out again from a run's raw log, apart from the counts of
   messages, which the network's own test checks. Each exit code has a test.
