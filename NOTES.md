@@ -1,30 +1,7 @@
 # Notes
 
 ## Open questions about the spec
-- **What is "live" for a search that takes time?** We take it that an ad which is live and matches
-  from the search's start to its end has to be shown. One that's posted, changed, sold or expires
-  meanwhile may be shown as it was at any moment of the search.
-- **What should a search do while a server is down?** The spec has no replicas, so it waits. It
-  never gives a partial answer.
-- **What is the live share a share of, and what is the threshold?** We divide by all the ads that
-  the shard ever took, and not by its capacity. The threshold is an option, 25% by default.
-- **When is a transfer unfinished?** For its source, from the offer until it hears the answer. For
-  its target, from taking the ad until it hears the release. A posting is a transfer too. A shard
-  that an offer hasn't reached yet may be dropped, and the offer is then refused.
-- **What does a crash lose?** We take it that a server loses its memory and keeps its disk, and
-  that each step is on disk before its messages go out. All nodes read one clock.
-- **Should the report count changes that never took effect?** It doesn't. With `--lost 90`, about
-  700 of the default run's renewals and 1,100 of its sales lapse, and only the smaller totals show
-  it. Nor can the audit tell those from ones that were ignored, since any lost plan or load report
-  excuses every wait. It could be made to excuse only the ads that are being posted or moved.
-- **Should retries slow down when nothing answers?** Posts, moves and searches are retried every
-  minute without end, so with `--lost 100` a run's time grows with the square of its days: 20 days
-  take 20 seconds, and `--late 100` is slower still. Backing off would make those runs quick, but
-  would lengthen the waits on a network that's merely bad.
-- **Should a search give up?** It doesn't. It starts again if a server has forgotten an ad that left
-  over a day ago, so with `--lost 95` some take more than a week. A longer memory would help.
-- **How many servers should be allowed?** The option goes up to a million, but each server keeps the
-  whole first plan, which has a shard for each. 10,000 need 4 GB, and many more run out of memory.
+None.
 
 ## Rules that must always hold
 1. A search shows each live ad that matches, once, even while the ad is moving.
@@ -37,8 +14,24 @@
 8. A period is sized from the ads that really came, even if their shards have since been dropped.
 9. A crash doesn't make a busy server look idle, or make the others look silent.
 10. An ad that's due to move isn't left behind while newer shards have room.
+11. Every edit, renewal and sale that I asked for is counted exactly once: as taken effect, as lapsed
+    or as pending.
+12. The audit fails a run in which my change was ignored with nothing in its way, even while other
+    messages are being lost. It passes a correct run on any network.
 
 ## Other rules that a user would notice
+- An ad that's live and matches from a search's start to its end has to be shown. One that's posted,
+  changed, sold or expires meanwhile may be shown as it was at any moment of the search.
+- A search never gives up, and never gives a partial answer. It waits for a server that's down, and
+  starts again if one has forgotten an ad that left over a day ago.
+- Retries don't slow down. Posts, moves and searches are retried every minute without end.
+- A shard's live share is of all the ads that it ever took, and not of its capacity. The threshold
+  is an option, 25% by default.
+- A transfer is unfinished for its source from the offer until it hears the answer, and for its
+  target from taking the ad until it hears the release. A posting is a transfer too. A shard that an
+  offer hasn't reached yet may be dropped, and the offer is then refused.
+- A crash loses a server's memory and keeps its disk. Each step is on disk before its messages go
+  out. All nodes read one clock.
 - An ad's lifetime starts when it's submitted, but it can be found only once a shard has taken it.
   An ad that was offered to a crashed server waits for that server.
 - A change waits while its ad is being transferred or its server is down, and counts from when it
@@ -62,4 +55,10 @@
   share of the messages that aren't lost, and `--late` of the copies that arrive.
 - The report's `thinned` is when a shard's first survivor set out, and `-` if none did.
 - A run stops at the end of its last day, and reports unfinished posts and searches as waiting.
-- Options that are counts go up to a million, which keeps dates within the clock's range.
+- A change that hasn't taken effect when the run ends, after any quiet days, has *lapsed* if its ad
+  has expired by then, even if it was asked for after that. Otherwise it's *pending*. Neither is a
+  breach in itself. One that took effect is in neither line, even if it was never confirmed.
+- Only a renewal that took effect extends an ad. An ad that's still waiting to be posted expires one
+  lifetime after it was submitted.
+- `--servers` is 1 to 1,000. Other counts go up to a million, which keeps dates within the clock's
+  range.
