@@ -36,6 +36,19 @@ test "a number out of range is refused" with scenarios {
   })
 }
 
+test "more than 1,000 servers are refused, and the help says so" with scenarios {
+  with_tool(() => {
+    for arguments in ["--servers 1001 --days 1", "--servers 100000 --days 1 --ads 0 --searches 0"] {
+      expect run_command(arguments) == CommandResult {
+        exit_code: 2,
+        stderr: "classifieds: --servers must be 1 to 1000 (see --help)\n",
+      }
+    }
+
+    expect run_command("--help").stdout.contains("servers that host shards (1 to 1000)")
+  })
+}
+
 test "each option sets what it names" {
   options = Options {
     seed: 1,
