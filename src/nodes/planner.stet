@@ -18,7 +18,15 @@ pub const report_interval = 1h
 // A server that has sent no report for this long is given no new shards.
 const max_silence = 3h
 
-pub data Policy { servers: Int, capacity: Capacity, threshold: Percent, period_length: Duration }
+// Each server keeps the first plan, which has a shard for each, so memory grows with the square.
+pub type ServerCount = Int where 1 <= it <= 1000
+
+pub data Policy {
+  servers: ServerCount,
+  capacity: Capacity,
+  threshold: Percent,
+  period_length: Duration,
+}
 
 pub data Load {
   server: NodeId,
