@@ -14,7 +14,8 @@ and reports the searches, each shard's lifetime and the space reclaimed.
 
 The same options always give the same report. It exits with 1 if the audit finds a broken rule,
 2 for a bad option and 3 if output was lost. A million ads take about a minute. With `--lost` or
-`--late` near 100, keep `--days` small. Thousands of servers take gigabytes. NOTES.md says why.
+`--late` near 100, keep `--days` small: retries don't slow down, so a run's time grows with the
+square of its days.
 
 ## How it works
 - **Opening.** A period ends when its shards are 80% full or `--period` days old. The next gets

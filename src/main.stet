@@ -1,7 +1,7 @@
 // The command, which runs one simulation and prints its report.
 import cli
 import io
-import ./nodes/planner { Policy }
+import ./nodes/planner { Policy, ServerCount }
 import ./nodes/shard { Percent }
 import ./report
 import ./simulation/network { Faults }
@@ -19,7 +19,7 @@ data Options {
   seed: Int = 1,              // the same seed repeats a run
   days: Positive = 90,        // days on which sellers are active
   quiet_days: Count = 0,      // further days with no sellers
-  servers: Positive = 5,      // servers that host shards
+  servers: ServerCount = 5,   // servers that host shards
   capacity: Positive = 2000,  // ads that a shard can take
   period: Positive = 7,       // days that a set of shards should last
   threshold: Percent = 25,    // empty a shard when under N% of its ads are live
