@@ -24,6 +24,8 @@ square of its days.
   that moves to the newest period. Once the live share is below the threshold the shard has
   *thinned*, and its survivors are *gathered* there too. The report's columns use these words, and
   its `ads/day` counts moved ads as well as new ones.
+- **Changes** that haven't taken effect when the run ends are counted in Totals: as *lapsed* if the
+  ad has expired by then, and otherwise as *pending*.
 - **Transfers** take an offer, an acceptance and a release, and the ad can't change in between.
   No record of a sale has to outlive its shard. See [handoff.stet](src/nodes/handoff.stet).
 - **Searches** take a mark from every server and then read them all, including the ads that left
@@ -53,6 +55,9 @@ messages.
   the threshold that the server was given. That the seal's time is recorded rightly is only audited.
 - The formula for a period's size gives the fewest shards that will do for the expected traffic,
   within the limit on growth. Estimating that traffic and opening that many shards are only tested.
+- The report's ledger enters each change that it's told a seller asked for, crosses it off only when
+  it takes effect, and gives what's left as exactly one of lapsed and pending. Which of the two it
+  is, and that the report's three lines add up to what was asked, are only tested.
 
 ### Where the proofs stop
 - The first two are proved of a model of the cluster, which runs the real transfer rules and the
@@ -64,7 +69,7 @@ messages.
   every call that a signal is addressed to it, and a shard that an offer carries the right ad.
 - They say what can't happen, and not that anything finishes. Nodes that sent nothing would meet
   them.
-- Nothing is proved of the simulator, the audit or the report.
+- Apart from that ledger, nothing is proved of the simulator, the audit or the report.
 
 ## What's checked in every run
 An audit keeps its own plain list of ads, and calls none of the nodes' rules.

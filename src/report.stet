@@ -1,5 +1,6 @@
 // Turns a run's outcome into the text that the command prints.
 import unicode { Align }
+import ./nodes/ads { Action }
 import ./simulation/audit { Violation }
 import ./simulation/history { History }
 import ./simulation/run { Outcome }
@@ -125,6 +126,8 @@ fn totals(outcome: Outcome) -> Text {
       "changes",
       tally([(history.edits, "edited"), (history.renewals, "renewed"), (history.sales, "sold")]),
     ],
+    ["lapsed", by_kind(outcome.unmet.lapsed)],
+    ["pending", by_kind(outcome.unmet.pending)],
     [
       "moves",
       tally([
@@ -177,6 +180,14 @@ fn section(title: Str, rows: Rows) -> Text {
 
 fn tally(counts: [(Int, Str)]) -> Text {
   counts.map(((count, label)) => "{count.with_commas()} {label}").join(", ")
+}
+
+fn by_kind(actions: [Action]) -> Text {
+  tally([
+    (actions.count(action => action is :reprice(_)), "edits"),
+    (actions.count(action => action is :renew), "renewals"),
+    (actions.count(action => action is :sell), "sales"),
+  ])
 }
 
 fn spread(durations: [Duration], show: fn(Duration) -> Text) -> Text {

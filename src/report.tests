@@ -15,6 +15,7 @@ expect spread([9s, 1s, 2s], wait) == "median 2.0 s, longest 9.0 s" and spread([]
 expect day(Moment.epoch() + 60h) == "2.5" and day(none) == "-" and days(1h) == "0.0"
 expect megabytes(1499) == "1" and megabytes(1500) == "2" and megabytes(1_234_000) == "1,234"
 expect tally([(1000, "sent"), (0, "lost")]) == "1,000 sent, 0 lost"
+expect by_kind(List.filled(1000, Action.sell) + [:renew]) == "0 edits, 1 renewals, 1,000 sales"
 
 // The rest works each figure out again from a run's raw log, without its history or its audit.
 
@@ -147,6 +148,34 @@ fn Recount.timeline_row(self, from_day: Int, to_day: Int) -> Text {
     + " {megabytes(live.sum(ad => Int(ad.kilobytes)))} {megabytes(stored)} {megabytes(@reclaimed(end))}"
 }
 
+// An ad's changes take effect in order, so those that haven't are the last that were asked for.
+// The wanted ads are those that have expired by `end`, or else those that haven't.
+fn Recount.unmet(self, end: Moment, has_expired: Bool) -> Text {
+  var ads = Map<AdId, Ad>(), asked = Map<AdId, List<Action>>(), done = Map<AdId, Int>()
+  for (at, happening) in @log {
+    match happening {
+      :asked(:post(ad)) => ads[ad.id] = ad
+      :asked(:change(ad, _, action)) => asked.get_or_insert(ad, []).push(action)
+      :told(:changed(change)) => {
+        done.increment(change.ad)
+        if change.action is :renew { ads[change.ad].listed_at = at }
+      }
+      else => {}
+    }
+  }
+
+  var unmet = List<Action>()
+  for id, actions in asked {
+    if (end - ads[id].listed_at >= ads[id].lifetime) == has_expired {
+      unmet.extend(actions[(done.get(id) else 0)..])
+    }
+  }
+
+  "{unmet.count(action => action is :reprice(_))} edits,"
+    + " {unmet.count(action => action is :renew)} renewals,"
+    + " {unmet.count(action => action is :sell)} sales"
+}
+
 // The network's own test checks its counts.
 fn Recount.total_rows(self, end: Moment, traffic: Traffic) -> List<Text> {
   posting_waits = @events.filter_map(((at, event)) => {
@@ -167,6 +196,8 @@ fn Recount.total_rows(self, end: Moment, traffic: Traffic) -> List<Text> {
     "changes {actions.count(action => action is :reprice(_))} edited,"
       + " {actions.count(action => action is :renew)} renewed,"
       + " {actions.count(action => action is :sell)} sold",
+    "lapsed {@unmet(end, has_expired: true)}",
+    "pending {@unmet(end, has_expired: false)}",
     "moves {reasons.count(reason => reason is :renewed)} renewed,"
       + " {reasons.count(reason => reason is :survivor)} gathered",
     "searches {search_waits.size} answered, {@searches().size - search_waits.size} waiting",

@@ -44,6 +44,8 @@ Totals
 ads           50 posted, 0 waiting, 0 live
 posting time  median 0.1 s, longest 47.2 s
 changes       15 edited, 5 renewed, 15 sold
+lapsed        0 edits, 0 renewals, 0 sales
+pending       0 edits, 0 renewals, 0 sales
 moves         1 renewed, 17 gathered
 searches      8 answered, 0 waiting
 search time   median 0.3 s, longest 20.8 s

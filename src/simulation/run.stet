@@ -4,17 +4,25 @@ import /src/nodes/planner { Policy }
 import ./audit { Audit }
 import ./cluster { Cluster }
 import ./history { History }
+import ./ledger { Ledger, Unmet }
 import ./network { Faults }
 import ./workload { Demand, Workload }
 
 pub data Setup { seed: Int, policy: Policy, demand: Demand, faults: Faults, quiet_days: Int }
-pub data Outcome { cluster: Cluster, history: History, audit: Audit, submitted_ads: Int }
+
+pub data Outcome {
+  cluster: Cluster,
+  history: History,
+  audit: Audit,
+  submitted_ads: Int,
+  unmet: Unmet,
+}
 
 pub fn Setup.run(self) -> Outcome {
   // With separate streams, a change of threshold or network faults meets the same sellers.
   var workload = Workload(@demand, @policy.servers, random.stream(@seed, 0))
   var cluster = Cluster(@policy, @faults, random.stream(@seed, 1))
-  var audit = Audit(@policy.threshold), history = History {}
+  var audit = Audit(@policy.threshold), history = History {}, ledger = Ledger()
   for day in 0..@demand.days + @quiet_days {
     for (at, stimulus) in workload.day(day) { cluster.schedule(at, stimulus) }
 
@@ -22,6 +30,7 @@ pub fn Setup.run(self) -> Outcome {
     for _ in 0..24 {
       for (at, happening) in cluster.run_for(1h) {
         audit.observe(happening, at)
+        ledger.observe(happening, at)
         if happening is :told(event) { history.observe(event, at) }
       }
     }
@@ -29,5 +38,6 @@ pub fn Setup.run(self) -> Outcome {
     history.end_day(audit.take_stock(cluster.now))
   }
 
-  Outcome { cluster, history, audit, submitted_ads: workload.last_ad }
+  unmet = ledger.unmet(cluster.now)
+  Outcome { cluster, history, audit, submitted_ads: workload.last_ad, unmet }
 }

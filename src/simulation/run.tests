@@ -1,4 +1,4 @@
-import /src/nodes/ads { Ad, AdId }
+import /src/nodes/ads { Action, Ad, AdId }
 import /src/nodes/ids { NodeId, ShardId }
 import /src/nodes/messages { Event }
 import /src/nodes/planner { Cause, Opening }
@@ -43,6 +43,48 @@ test "no rule breaks in any cluster on any network" (
   }
 
   expect setup.run().audit.violations == []
+}
+
+fn by_kind(actions: [Action]) -> List<Int> {
+  [
+    actions.count(action => action is :reprice(_)),
+    actions.count(action => action is :renew),
+    actions.count(action => action is :sell),
+  ]
+}
+
+test "every change that a seller asked for is counted once, on any network" (
+  seed: Int,
+  has_quiet_day: Bool,
+  lost: Percent,
+  late: Percent,
+) {
+  set_time_limit(120s)
+  setup = Setup {
+    ..stormy,
+    seed,
+    demand: Demand {
+      ..stormy.demand,
+      days: 1,
+      ads_per_day: 10,
+      ad_lifetime: 6h,
+      searches_per_day: 0,
+    },
+    faults: Faults { ..stormy.faults, lost, late },
+    quiet_days: if has_quiet_day { 1 } else { 0 },
+  }
+
+  script = Workload(setup.demand, setup.policy.servers, random.stream(seed, 0)).day(0)
+  asked = script.filter_map(entry => if entry.1 is :command(:change(_, _, action)) {
+    action
+  } else {
+    none
+  })
+
+  outcome = setup.run()
+  done = [outcome.history.edits, outcome.history.renewals, outcome.history.sales]
+  unmet = by_kind(outcome.unmet.lapsed + outcome.unmet.pending)
+  expect List.filled_by(3, kind => done[kind] + unmet[kind]) == by_kind(asked)
 }
 
 test "with no threshold, nothing is gathered and shards last longer" {
