@@ -3,6 +3,8 @@ import /src/nodes/ids { NodeId, ShardId }
 import /src/nodes/messages { Event }
 import /src/nodes/planner { Cause, Opening }
 import /src/nodes/shard { Percent }
+import ./audit { Violation }
+import ./cluster { Happening }
 import ./samples { log_of, stormy }
 
 type Few = Int where 1 <= it <= 5
@@ -342,4 +344,58 @@ test "on a perfect network, every renewed ad and survivor moves on within a day"
       Map.of(tenancies.due(setup.policy.threshold, now), due => (due, due_since.get(due) else now))
     expect due_since.filter((_, since) => now - since > 24h).keys() == []
   }
+}
+
+// A run whose front end drops every change to an ad whose id is a multiple of `one_in`.
+fn run_ignoring(setup: Setup, one_in: Int) -> (List<(Moment, Happening)>, List<Violation>) {
+  var workload = Workload(setup.demand, setup.policy.servers, random.stream(setup.seed, 0))
+  var cluster = Cluster(setup.policy, setup.faults, random.stream(setup.seed, 1))
+  var audit = Audit(setup.policy.threshold)
+  var log = List<(Moment, Happening)>(), dropped = List<(Moment, Happening)>()
+  for day in 0..setup.demand.days + setup.quiet_days {
+    for (at, stimulus) in workload.day(day) {
+      if stimulus is :command(command) and command is :change(ad, _, _) and ad % one_in == 0 {
+        dropped.push((at, :asked(command)))
+      } else {
+        cluster.schedule(at, stimulus)
+      }
+    }
+
+    start = cluster.now
+    today = cluster.run_for(24h) + dropped.filter(entry => start <= entry.0 < start + 24h)
+    for (at, happening) in today.sorted_by(entry => entry.0) {
+      audit.observe(happening, at)
+      log.push((at, happening))
+    }
+
+    _ = audit.take_stock(cluster.now)
+  }
+
+  (log, audit.violations)
+}
+
+// This is --lost 50 --days 20 --ads 100 --ad-days 5.
+test "the audit catches a front end that ignores one ad in 100, while half the messages are lost" {
+  set_time_limit(120s)
+  setup = Setup {
+    seed: 1,
+    policy: Policy { servers: 5, capacity: 2000, threshold: 25, period_length: 168h },
+    demand: Demand {
+      days: 20,
+      ads_per_day: 100,
+      surge: 3,
+      ad_lifetime: 120h,
+      edits: 30,
+      sales: 40,
+      renewals: 20,
+      searches_per_day: 24,
+      crashes: 3,
+    },
+    faults: Faults { lost: 50, repeated: 2, late: 2, max_delay: 72h },
+    quiet_days: 0,
+  }
+
+  (_, violations) = run_ignoring(setup, one_in: 100)
+  expect not violations.is_empty()
+  expect violations.all(each => each.breach is :ignored and each.ad % 100 == 0)
 }
