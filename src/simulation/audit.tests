@@ -1,5 +1,9 @@
 // The other tests trust the audit's silence, so these show that it notices each kind of breach.
+import random
+import /src/nodes/planner { Policy }
 import /src/nodes/samples { any_car, at, car, newer, older, sale }
+import ./cluster { Cluster }
+import ./network { Faults }
 
 const search = Event.search_started(1, any_car)
 const seal = Event.shard_sealed(older)
@@ -157,4 +161,22 @@ test "a change waits out a crash, and may lapse with its ad, but not for another
 test "a change that takes effect too late is noticed" {
   expect breaches_by(9h, [(1h, asks_to_sell), (3h, sold)]).is_empty()
   expect breaches_by(9h, [(1h, asks_to_sell), (4h, sold)]) == [:ignored]
+}
+
+// The audit isn't told of the sale, so it takes the server for one that ignores the later edit.
+test "the audit catches a server that ignores a change, though other servers' copies are lost" {
+  policy = Policy { servers: 100, capacity: 10, threshold: 25, period_length: 168h }
+  faults = Faults { lost: 30, repeated: 0, late: 0, max_delay: 1h }
+  var cluster = Cluster(policy, faults, random.new(each(0..5))), audit = Audit(policy.threshold)
+  cluster.schedule(at(0s), :command(:post(car(1))))
+  cluster.schedule(at(10h), :command(:change(1, 100h, :sell)))
+  cluster.schedule(at(20h), :command(:change(1, 100h, :reprice(5))))
+  for (now, happening) in cluster.run_for(90h) {
+    if happening is not :asked(:change(_, _, :sell)) | :told(:changed(_)) {
+      audit.observe(happening, now)
+    }
+  }
+
+  _ = audit.take_stock(cluster.now)
+  expect audit.violations.map(violation => violation.breach) == [:ignored]
 }

@@ -399,3 +399,53 @@ test "the audit catches a front end that ignores one ad in 100, while half the m
   expect not violations.is_empty()
   expect violations.all(each => each.breach is :ignored and each.ad % 100 == 0)
 }
+
+// For three hours from `start`, the ad was live and at rest on a server that was up, and no message
+// of its own was held up. What happened to other ads, servers and messages plays no part.
+fn Activity.had_clear_way(self, log: [(Moment, Happening)], id: AdId, start: Moment) -> Bool {
+  end = start + 3h
+  var host: NodeId? = none
+  for (at, happening) in log {
+    if at > end { break }
+    match happening {
+      :asked(:post(ad)) if ad.id == id and ad.listed_at + ad.lifetime <= end => return false
+      :held_up(ad) if ad == id and at >= start => return false
+      :told(:move_started(_, ad, _)) if ad == id => host = none
+      :told(:arrived(shard, ad) | :move_refused(shard, ad)) if ad == id and at < start =>
+        host = shard.host
+      else => {}
+    }
+  }
+
+  host is some(home)
+    and not @outages.any(((down, from, until)) => down == home and from <= end and until >= start)
+}
+
+test "the audit catches every ignored change that had nothing in its way, on any network" (
+  seed: Int,
+  servers: Few,
+  crashes: Percent,
+  lost: Percent,
+  late: Percent,
+) {
+  set_time_limit(120s)
+  setup = Setup {
+    ..stormy,
+    seed,
+    policy: Policy { ..stormy.policy, servers },
+    demand: Demand { ..stormy.demand, days: 1, ads_per_day: 10, searches_per_day: 0, crashes },
+    faults: Faults { ..stormy.faults, lost, late },
+    quiet_days: 1,
+  }
+
+  (log, violations) = run_ignoring(setup, one_in: 2)
+  expect violations.all(each => each.breach is :ignored and each.ad % 2 == 0)
+
+  activity = Activity(setup)
+  for (at, happening) in log {
+    :asked(:change(ad, _, _)) = happening else continue
+    if ad % 2 == 0 and activity.had_clear_way(log, ad, at) {
+      expect violations.any(each => each.ad == ad and each.at <= at + 3h)
+    }
+  }
+}
