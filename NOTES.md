@@ -55,6 +55,9 @@ None.
   share of the messages that aren't lost, and `--late` of the copies that arrive.
 - The report's `thinned` is when a shard's first survivor set out, and `-` if none did.
 - A run stops at the end of its last day, and reports unfinished posts and searches as waiting.
+- The audit calls a post or a change ignored after three hours with nothing in its way. A lost or
+  late plan or load report, or another server's crash, is in the way only of an ad that's being
+  posted or moved. A change's lost or late copy is in the way only if it was for the ad's server.
 - A change that hasn't taken effect when the run ends, after any quiet days, has *lapsed* if its ad
   has expired by then, even if it was asked for after that. Otherwise it's *pending*. Neither is a
   breach in itself. One that took effect is in neither line, even if it was never confirmed.

@@ -75,9 +75,10 @@ messages.
 An audit keeps its own plain list of ads, and calls none of the nodes' rules.
 - It checks every search against that list.
 - Only what a seller asked for may take effect, and in the order asked. A post or a change has to
-  take effect within three hours, unless its ad ends first. A crash, a lost or late plan or load
-  report, and a move, a refusal or a lost or late message of that ad each start the three hours
-  again. So by `--lost 30` this check has all but stopped.
+  take effect within three hours, unless its ad ends first. They start again at a crash of the ad's
+  server, and at a move, a refusal or a lost or late message of that ad, but not a change's copy to
+  another server. Any other crash, or a lost or late plan or load report, excuses only the ads that
+  are being posted or moved.
 - An ad may move only if it was renewed after the seal, or its shard is sealed and below the
   threshold. A shard may be dropped only with no live ad, and no unfinished move or posting.
 
@@ -90,5 +91,7 @@ and when a shard was sealed or dropped, it has the servers' word.
   due, once there's a newer period.
 - Planning. Whole runs, with crashes and lost reports, compare each period's estimate, size and end
   with the ads that really came. Others, with crashes, compare its hosts with the real writes.
+- The audit. On drawn networks, it has to pass the real nodes, and to catch each change that a front
+  end drops with nothing in its way.
 - The report. Its figures are worked out again from a run's raw log, apart from the counts of
   messages, which the network's own test checks. Each exit code has a test.

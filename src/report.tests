@@ -207,7 +207,7 @@ fn Recount.total_rows(self, end: Moment, traffic: Traffic) -> List<Text> {
     "space {megabytes(@reclaimed(end))} MB reclaimed of {megabytes(written)} MB written",
     "messages {traffic.sent.with_commas()} sent, {traffic.lost.with_commas()} lost,"
       + " {traffic.repeated.with_commas()} repeated, {traffic.late.with_commas()} late",
-    "crashes {@log.count(((at, happening)) => happening is :outage(until) and until > at)}",
+    "crashes {@log.count(entry => entry.1 is :outage(_, _))}",
   ]
 }
 

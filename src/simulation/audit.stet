@@ -2,7 +2,7 @@
 // words and calls none of the nodes' rules, so that it doesn't share their mistakes. It learns what
 // sellers asked for from the cluster, and holds the servers' events to that.
 import /src/nodes/ads { Action, Ad, AdId, Change, Query }
-import /src/nodes/ids { ShardId, inbox }
+import /src/nodes/ids { NodeId, ShardId, inbox }
 import /src/nodes/messages { Event, SearchId }
 import /src/nodes/shard { MoveReason }
 import ./cluster { Happening }
@@ -59,7 +59,8 @@ pub type Audit {
   shards: Map<ShardId, ShardRecord> = Map(),
   searches: Map<SearchId, SearchRecord> = Map(),
   errands: Map<AdId, Errand> = Map(),
-  calm_since: Moment = Moment.epoch(),  // the end of the latest outage
+  down_until: Map<NodeId, Moment> = Map(),
+  calm_since: Moment = Moment.epoch(),  // since when no server, plan or report has been held up
   pub readonly violations: List<Violation> = [],
 }
 
@@ -73,8 +74,15 @@ pub fn Audit.observe(edit self, happening: Happening, now: Moment) {
       @errands.get_or_insert(ad, Errand { waiting_since: now }).changes.push(action)
     :asked(:search(_)) => {}
     :held_up(ad) => @restart_wait(ad, now)
-    :outage(until) => {
+    :change_held_up(ad, server) => if @homes.get(ad)?.host == server { @restart_wait(ad, now) }
+    :planning_held_up => {
+      // This excuses only the ads in transit, and none of those is overdue soon after the last.
+      if now >= @calm_since + patience { @check_waits(now) }
+      @calm_since = max(@calm_since, now)
+    }
+    :outage(server, until) => {
       @check_waits(now)
+      @down_until[server] = until
       @calm_since = max(@calm_since, until)
     }
   }
@@ -85,7 +93,10 @@ fn Audit.check_event(edit self, event: Event, now: Moment) {
     :shard_opened(shard) => @shards[shard] = ShardRecord {}
     :shard_sealed(shard) => @shards[shard].is_sealed = true
     :stored(shard, source, ad) => @check_stored(shard, source, ad, now)
-    :arrived(shard, ad) | :move_refused(shard, ad) => @shards[shard].moving.swap_remove(ad)
+    :arrived(shard, ad) | :move_refused(shard, ad) => {
+      @restart_wait(ad, now)
+      @shards[shard].moving.swap_remove(ad)
+    }
     :changed(change) => @check_change(change, now)
     :move_started(shard, ad, reason) => @check_move(shard, ad, reason, now)
     :move_finished(shard, ad, _) => @finish_move(shard, ad)
@@ -126,14 +137,21 @@ fn Audit.flag(edit self, breach: Breach, ad: AdId, now: Moment) {
 }
 
 fn Audit.check_waits(edit self, now: Moment) {
-  if now < @calm_since + patience { return }
   for id in @errands.keys() { @check_wait(id, now) }
+}
+
+// An ad that's being posted or moved may need any server, plan or load report. One that's at rest
+// needs only its own server.
+fn Audit.clear_since(self, id: AdId) -> Moment {
+  home = @homes.get(id) else return @calm_since
+  if @shards[home].moving.has(id) { return @calm_since }
+  @down_until.get(home.host) else Moment.epoch()
 }
 
 // A change may lapse when its ad ends, but only if something held it up until then.
 fn Audit.check_wait(edit self, id: AdId, now: Moment) {
   errand = @errands[id]
-  due = max(errand.waiting_since, @calm_since) + patience
+  due = max(errand.waiting_since, @clear_since(id)) + patience
   if now < due or errand.is_flagged { return }
   if errand.post is not none or @is_live(id, due) {
     @errands[id].is_flagged = true

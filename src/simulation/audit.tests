@@ -139,23 +139,59 @@ test "a post, a sale or a renewal that never takes effect is noticed, even once 
   expect breaches_by(each(4h, 200h), [(1h, request)]) == [:ignored]
 }
 
+// Ad 1 is free to move, and its seller has asked to sell it.
+const selling: List<(Duration, Happening)> = [
+  (0s, :told(seal)),
+  (0s, :asked(:change(2, 100h, :sell))),
+  (0s, :told(:changed(sale(2)))),
+  (1h, asks_to_sell),
+]
+
 test "a setback restarts the wait, but doesn't excuse one that was already too long" {
-  setback = each(Happening.held_up(1), Happening.outage(at(3h)), Happening.told(gather))
-  thinned = [
-    (0s, Happening.told(seal)),
-    (0s, Happening.asked(:change(2, 100h, :sell))),
-    (0s, Happening.told(:changed(sale(2)))),
-    (1h, asks_to_sell),
-  ]
-  expect breaches_by(6h - 1ms, thinned + [(3h, setback)]).is_empty()
-  expect breaches_by(6h, thinned + [(3h, setback)]) == [:ignored]
-  expect breaches_by(5h, thinned + [(4h, setback)]) == [:ignored]
+  setback = each(
+    Happening.held_up(1),
+    Happening.change_held_up(1, older.host),
+    Happening.outage(older.host, at(3h)),
+    Happening.told(gather),
+  )
+  expect breaches_by(6h - 1ms, selling + [(3h, setback)]).is_empty()
+  expect breaches_by(6h, selling + [(3h, setback)]) == [:ignored]
+  expect breaches_by(5h, selling + [(4h, setback)]) == [:ignored]
 }
 
 test "a change waits out a crash, and may lapse with its ad, but not for another ad's setback" {
-  expect breaches_by(200h, [(1h, asks_to_sell), (2h, :outage(at(97h)))]).is_empty()
-  expect breaches_by(200h, [(1h, asks_to_sell), (2h, :outage(at(96h)))]) == [:ignored]
+  expect breaches_by(200h, [(1h, asks_to_sell), (2h, :outage(older.host, at(97h)))]).is_empty()
+  expect breaches_by(200h, [(1h, asks_to_sell), (2h, :outage(older.host, at(96h)))]) == [:ignored]
   expect breaches_by(4h, [(1h, asks_to_sell), (3h, :held_up(2))]) == [:ignored]
+}
+
+const trouble_elsewhere: List<Happening> = [:planning_held_up, :outage(newer.host, at(3h))]
+
+test "an ad that's at rest isn't excused by the planning, or by another server's troubles" {
+  trouble = each(trouble_elsewhere + [:change_held_up(1, newer.host)])
+  expect breaches_by(4h, [(1h, asks_to_sell), (3h, trouble)]) == [:ignored]
+}
+
+test "an ad that's being posted is excused by the planning, and by any server's crash" {
+  trouble = each(trouble_elsewhere)
+  expect breaches_by(6h - 1ms, [(1h, asks_to_post), (3h, trouble)]).is_empty()
+  expect breaches_by(6h, [(1h, asks_to_post), (3h, trouble)]) == [:ignored]
+  expect breaches_by(5h, [(0s, asks_to_post), (3h, trouble)]) == [:ignored]
+}
+
+test "so is an ad that's moving, but only until it comes to rest" {
+  trouble = each(trouble_elsewhere)
+  moving = selling + [(1h, Happening.told(gather)), (3h, trouble)]
+  expect breaches_by(6h - 1ms, moving).is_empty()
+  expect breaches_by(6h, moving) == [:ignored]
+
+  endings: List<List<Event>> = [
+    [:move_refused(older, 1)],
+    [copied, :move_finished(older, 1, :survivor), :arrived(newer, 1)],
+  ]
+  at_rest = moving + each(endings).map(event => (5h, Happening.told(event)))
+  expect breaches_by(8h - 1ms, at_rest).is_empty()
+  expect breaches_by(8h, at_rest + [(7h, :planning_held_up)]) == [:ignored]
 }
 
 test "a change that takes effect too late is noticed" {

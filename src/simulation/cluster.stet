@@ -20,8 +20,10 @@ pub type Stimulus = command(Command) | crash(server: NodeId, downtime: Duration)
 pub type Happening =
   | told(Event)
   | asked(Command)
-  | held_up(AdId)          // A message about it was lost or late, or was a refusal.
-  | outage(until: Moment)  // A server is down, or a plan or a load report was lost or late.
+  | held_up(AdId)  // A signal or a confirmation was lost or late, or was a refusal.
+  | change_held_up(ad: AdId, server: NodeId)  // That server's copy was lost or late.
+  | planning_held_up  // A plan or a load report was lost or late.
+  | outage(server: NodeId, until: Moment)
 
 type Task = outside(Stimulus) | deliver(to: NodeId, message: Message) | retry | sweep(NodeId)
 data Scheduled { at: Moment, order: Int, task: Task }
@@ -84,7 +86,7 @@ fn Cluster.perform(edit self, task: Task, edit out: Outbox) {
       @servers[id].crash()
       @down_until[id] = @now + downtime
       @crashes += 1
-      @log.push((@now, :outage(@now + downtime)))
+      @log.push((@now, :outage(id, @now + downtime)))
     }
     :deliver(to, message) if to == front_end => @front.receive(message, @now, edit out)
     :deliver(to, message) => if @is_up(to) { @servers[to].receive(message, @now, edit out) }
@@ -111,18 +113,19 @@ fn Cluster.dispatch(edit self, take out: Outbox) {
     delays = @network.transmit()
     for delay in delays { @add_task(@now + delay, :deliver(to, message)) }
     is_prompt = delays.any(delay => delay <= max_normal_delay)
-    if setback(message, is_prompt, @now) is some(happening) { @log.push((@now, happening)) }
+    if setback(to, message, is_prompt) is some(happening) { @log.push((@now, happening)) }
   }
 }
 
 // What this message gives a seller to wait for, if anything.
-fn setback(message: Message, is_prompt: Bool, now: Moment) -> Happening? {
+fn setback(to: NodeId, message: Message, is_prompt: Bool) -> Happening? {
   match message {
     :transfer(transfer) if transfer.signal is :refused => :held_up(transfer.ad)
     _ if is_prompt => none
     :transfer(transfer) => :held_up(transfer.ad)
-    :change(change) | :confirmed(change) => :held_up(change.ad)
-    :plan(_) | :load(_) => :outage(now)
+    :change(change) => :change_held_up(change.ad, to)
+    :confirmed(change) => :held_up(change.ad)
+    :plan(_) | :load(_) => :planning_held_up
     :search_request(_, _) | :search_reply(_, _, _) => none
   }
 }

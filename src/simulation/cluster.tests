@@ -70,7 +70,7 @@ test "on a good network, only a crash excuses a wait" {
   log = cluster.run_for(24h)
   expect log.count(entry => entry.1 is :asked(:post(_))) == 10
   expect log.filter(entry => entry.1 is not :told(_) | :asked(:post(_)))
-    == [(at(1h), :outage(at(6h))), (at(2h), :asked(:change(2, 100h, :sell)))]
+    == [(at(1h), :outage(2, at(6h))), (at(2h), :asked(:change(2, 100h, :sell)))]
 }
 
 test "a renewed ad finds a shard with room, though new ads fill several each hour" {

@@ -164,7 +164,8 @@ fn check_periods(setup: Setup) -> List<Cause> {
   for (now, happening) in log_of(setup) {
     if now - calm_since >= report_round { heard_until = now - report_round }
     match happening {
-      :outage(until) => calm_since = max(calm_since, until)
+      :outage(_, until) => calm_since = max(calm_since, until)
+      :planning_held_up => calm_since = max(calm_since, now)
       :told(:stored(shard, _, _)) if shard.period == period.number => period.stored_at.push(now)
       :told(:period_opened(next)) if next.cause is not :start => {
         period.check_end(next, setup.policy, heard_until, now)
@@ -253,7 +254,8 @@ test "each period goes to the servers that really were quietest, whichever have 
   for (now, happening) in log_of(setup) {
     if now - calm_since >= report_round { heard_until = now - report_round }
     match happening {
-      :outage(until) => calm_since = max(calm_since, until)
+      :outage(_, until) => calm_since = max(calm_since, until)
+      :planning_held_up => calm_since = max(calm_since, now)
       :told(:stored(shard, _, ad)) => {
         activity.homes[ad.id] = shard.host
         activity.writes.push((now, shard.host))
