@@ -151,8 +151,9 @@ fn Audit.clear_since(self, id: AdId) -> Moment {
 // A change may lapse when its ad ends, but only if something held it up until then.
 fn Audit.check_wait(edit self, id: AdId, now: Moment) {
   errand = @errands[id]
+  if errand.is_flagged or now < errand.waiting_since + patience { return }
   due = max(errand.waiting_since, @clear_since(id)) + patience
-  if now < due or errand.is_flagged { return }
+  if now < due { return }
   if errand.post is not none or @is_live(id, due) {
     @errands[id].is_flagged = true
     @flag(:ignored, id, due)
