@@ -1,7 +1,9 @@
 # Notes
 
 ## Open questions about the spec
-None.
+- **Should the number of ads or searches in a run be limited too?** It isn't, so allowed options can
+  still use up the memory. A million ads take about 500 MB, and `--ads` allows that many each day,
+  before `--surge` multiplies them.
 
 ## Rules that must always hold
 1. A search shows each live ad that matches, once, even while the ad is moving.
