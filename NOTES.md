@@ -16,8 +16,8 @@
 8. A period is sized from the ads that really came, even if their shards have since been dropped.
 9. A crash doesn't make a busy server look idle, or make the others look silent.
 10. An ad that's due to move isn't left behind while newer shards have room.
-11. Every edit, renewal and sale that I asked for is counted exactly once: as taken effect, as lapsed
-    or as pending.
+11. Every edit, renewal and sale that I asked for is counted exactly once: as taken effect, as
+    lapsed or as pending.
 12. The audit fails a run in which my change was ignored with nothing in its way, even while other
     messages are being lost. It passes a correct run on any network.
 
