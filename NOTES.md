@@ -1,9 +1,7 @@
 # Notes
 
 ## Open questions about the spec
-- **Should the number of ads or searches in a run be limited too?** It isn't, so allowed options can
-  still use up the memory. A million ads take about 500 MB, and `--ads` allows that many each day,
-  before `--surge` multiplies them.
+None.
 
 ## Rules that must always hold
 1. A search shows each live ad that matches, once, even while the ad is moving.
@@ -20,6 +18,15 @@
     lapsed or as pending.
 12. The audit fails a run in which my change was ignored with nothing in its way, even while other
     messages are being lost. It passes a correct run on any network.
+13. No server ever stores more than its disk, and new ads never use the reserve.
+14. Full disks never lose or double a posted ad, or bring back a sold one. An ad that was turned
+    away never appears, however late a message arrives.
+15. Once there's room again, posting and moving resume.
+16. Full disks never hold up a search, or a change to a posted ad that isn't in transfer. They never
+    lower or raise the threshold.
+17. Every ad that I submitted is exactly one of posted, waiting and turned away.
+18. Until a server is full, a plan is altered or an ad is turned away, a run goes exactly as it
+    would without `--disk`.
 
 ## Other rules that a user would notice
 - An ad that's live and matches from a search's start to its end has to be shown. One that's posted,
@@ -42,6 +49,13 @@
 - An ad that's renewed while its shard is still open stays where it is.
 - The first period has one shard on each server. A later one has at least one shard, and at most
   four times as many as the last. A server that has been silent for three hours gets none.
+- With `--disk`, each shard of a later period needs 500 kB for each ad of `--capacity`, outside the
+  reserve, by the server's last report and counting the shards just given to it. A period gets no
+  more shards than fit. If none fits, it gets one, on the server with most room, the lowest number
+  on a tie.
+- If lack of room leaves no shard of the period taking new ads, and some server could take them, a
+  period opens early for `disk`, unless `filled` or `aged` applies. Likewise for moved ads. While no
+  server has room, no period opens for `disk`.
 - Only server 1 opens periods. While it's down the current shards go on filling, and then ads wait.
   Once it's back, it listens for an hour before it ends a period for its age alone. If one fills in
   that hour, only a server that was already silent before the crash is left out.
@@ -60,10 +74,19 @@
 - The audit calls a post or a change ignored after three hours with nothing in its way. A lost or
   late plan or load report, or another server's crash, is in the way only of an ad that's being
   posted or moved. A change's lost or late copy is in the way only if it was for the ad's server.
+- The audit fails a run in which a server takes an ad without room, or an unexpired ad is turned
+  away. Lack of room excuses a waiting post, but not if posting stands still for three hours while a
+  server has room and nothing else is in the way.
 - A change that hasn't taken effect when the run ends, after any quiet days, has *lapsed* if its ad
   has expired by then, even if it was asked for after that. Otherwise it's *pending*. Neither is a
   breach in itself. One that took effect is in neither line, even if it was never confirmed.
 - Only a renewal that took effect extends an ad. An ad that's still waiting to be posted expires one
   lifetime after it was submitted.
 - `--servers` is 1 to 1,000. Other counts go up to a million, which keeps dates within the clock's
-  range.
+  range. Ads and searches have no further limit, though a huge number can use up the memory.
+- A MB is 1,000 kB. Every ad that a shard took uses space until that shard is dropped. A server
+  takes a moved ad only with at least 1 MB free. It takes a new ad only with at least 1 MB free
+  outside the reserve, and is *full* otherwise. Without `--disk`, `--reserve` does nothing.
+- An ad that doesn't fit goes to another shard, or waits where it is. With `--disk`, a new ad that
+  has expired, and has no unanswered offer, is *turned away*: it's never stored, and its changes
+  lapse.
