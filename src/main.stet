@@ -36,6 +36,7 @@ data Options {
   late: Percent = 2,          // % of messages that are late
   late_hours: Positive = 72,  // the longest that a message takes
   list_searches: Bool,        // print a line for each search
+  list_servers: Bool,         // print a line for each server
 }
 
 Options is cli.Cli
@@ -67,12 +68,12 @@ fn Options.setup(self) -> Setup {
 
 fn main() -> u8 {
   options = cli.read<Options>("classifieds") catch e { return cli.report(e) }
-  publish(options.setup().run(), options.list_searches)
+  publish(options.setup().run(), options.list_searches, options.list_servers)
 }
 
 // Prints the report, and returns the exit code.
-fn publish(outcome: Outcome, list_searches: Bool) -> u8 {
-  io.write_stdout(report.render(outcome, list_searches)) catch e {
+fn publish(outcome: Outcome, list_searches: Bool, list_servers: Bool) -> u8 {
+  io.write_stdout(report.render(outcome, list_searches, list_servers)) catch e {
     return io.report(3, "classifieds: output was lost: {e}")
   }
 

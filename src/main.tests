@@ -71,6 +71,7 @@ test "each option sets what it names" {
     late: 18,
     late_hours: 19,
     list_searches: false,
+    list_servers: false,
   }
 
   expect options.setup() == Setup {
@@ -94,9 +95,9 @@ test "each option sets what it names" {
 
 // No option makes the nodes break a rule, so this tells the audit of a sale that nobody asked for.
 fn main_with_stray_sale() -> u8 {
-  var outcome = Options { days: 1, ads: 3, list_searches: false }.setup().run()
+  var outcome = Options { days: 1, ads: 3, list_searches: false, list_servers: false }.setup().run()
   outcome.audit.observe(:told(:changed(sale(2))), outcome.cluster.now)
-  publish(outcome, list_searches: false)
+  publish(outcome, list_searches: false, list_servers: false)
 }
 
 test "a broken rule is reported after the figures, and the exit code is 1" with scenarios {

@@ -9,10 +9,11 @@ const max_timeline_rows = 15
 
 type Rows = List<List<Text>>
 
-pub fn render(outcome: Outcome, list_searches: Bool) -> Text {
+pub fn render(outcome: Outcome, list_searches: Bool, list_servers: Bool) -> Text {
   history = outcome.history
   var sections: List<Text> = [periods(history), shards(history), timeline(history)]
   if list_searches { sections.push(searches(history)) }
+  if list_servers { sections.push(servers(history)) }
   sections.push(totals(outcome))
   sections.push(verdict(outcome.audit.violations))
   sections.join("\n")
@@ -103,6 +104,24 @@ fn searches(history: History) -> Text {
   }
 
   section("Each search", rows)
+}
+
+fn servers(history: History) -> Text {
+  var rows: Rows = [["server", "shards", "ads", "stored MB", "peak MB", "peak day", "days full"]]
+  for id in history.servers.keys().sorted() {
+    life = history.servers[id]
+    rows.push([
+      "{id}",
+      life.shards.with_commas(),
+      life.taken.with_commas(),
+      megabytes(life.stored),
+      megabytes(life.peak),
+      day(life.peak_at),
+      days(0s),
+    ])
+  }
+
+  section("Each server", rows)
 }
 
 fn totals(outcome: Outcome) -> Text {

@@ -1,5 +1,5 @@
 import /src/nodes/ads { Ad, AdId }
-import /src/nodes/ids { ShardId, inbox }
+import /src/nodes/ids { NodeId, ShardId, inbox }
 import /src/nodes/messages { Event }
 import ./simulation/cluster { Happening }
 import ./simulation/network { Traffic }
@@ -106,6 +106,30 @@ fn Recount.live_ads(self, end: Moment) -> List<Ad> {
 fn Recount.reclaimed(self, end: Moment) -> Int {
   dropped = @shard_ids().filter(id => @dropped_at(id) is some(at) and at < end)
   @sizes(end, shard => dropped.has(shard)).sum()
+}
+
+// What the server stored at the start, and after each ad that it took or shard that it dropped.
+fn Recount.levels(self, server: NodeId) -> List<(Moment, Int)> {
+  var sizes = Map<ShardId, Int>(), levels: List<(Moment, Int)> = [(Moment.epoch(), 0)]
+  for (at, event) in @events {
+    match event {
+      :stored(shard, _, ad) if shard.host == server => sizes.get_or_insert(shard, 0) += ad.kilobytes
+      :shard_dropped(shard, _) if shard.host == server => sizes.swap_remove(shard)
+      else => continue
+    }
+
+    levels.push((at, sizes.values().sum()))
+  }
+
+  levels
+}
+
+fn Recount.server_row(self, server: NodeId) -> Text {
+  shards = @shard_ids().count(id => id.host == server)
+  ads = @count(event => event is :stored(shard, _, _) and shard.host == server)
+  levels = @levels(server)
+  (peak_at, peak) = levels.sorted_by(((at, level)) => (-level, at))[0]
+  "{server} {shards} {ads} {megabytes(levels[levels.size - 1].1)} {megabytes(peak)} {day(peak_at)} 0.0"
 }
 
 data Asked { at: Moment, words: Text, shown: Int? = none, took: Duration? = none }
@@ -237,7 +261,7 @@ test "every figure in the report is what the run's own log adds up to" {
   }
 
   outcome = setup.run()
-  report = render(outcome, list_searches: true)
+  report = render(outcome, list_searches: true, list_servers: true)
   recount = Recount(setup)
   end = Moment.epoch() + 24h * (4 + quiet_days)
   expect rows_of(report, "Posting periods") == recount.period_rows()
@@ -246,6 +270,7 @@ test "every figure in the report is what the run's own log adds up to" {
   expect rows_of(report, "Searches and space")
     == List.filled_by(row_ends.size - 1, at => recount.timeline_row(row_ends[at], row_ends[at + 1]))
   expect rows_of(report, "Each search") == recount.searches().map(search => search.row())
+  expect rows_of(report, "Each server") == [1, 2, 3].map(server => recount.server_row(server))
   expect rows_of(report, "Totals", headings: 1)
     == recount.total_rows(end, outcome.cluster.network.traffic)
 }

@@ -1,5 +1,5 @@
 #!/bin/sh
-# Whole reports that the owner gave, which count the changes that lapsed or are pending.
+# Whole reports that the owner gave.
 set -eu
 
 reports="$(dirname "$0")/reports"
@@ -18,6 +18,8 @@ check lossy-then-quiet --lost 90 --days 6 --ads 50 --ad-days 2 --servers 2 \
   --renewals 80 --quiet-days 12
 check dead --lost 100 --days 3 --ads 20 --ad-days 2 --servers 2
 check half-lost --lost 50 --days 20 --ads 100 --ad-days 5
+
+check each-server --list-servers
 
 "$PROGRAM" --lost 90 > report
 grep -qx 'lapsed        201 edits, 689 renewals, 921 sales' report

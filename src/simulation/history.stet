@@ -1,6 +1,6 @@
 // Adds a run's events up into what the report needs.
 import /src/nodes/ads { Ad, Query }
-import /src/nodes/ids { ShardId, inbox }
+import /src/nodes/ids { NodeId, ShardId, inbox }
 import /src/nodes/messages { Event, SearchId }
 import /src/nodes/planner { Opening }
 
@@ -17,6 +17,23 @@ pub data ShardLife {
 
 pub fn ShardLife.lifetime(self) -> Duration? { @dropped_at.map(end => end - @opened_at) }
 
+// Space is in kilobytes. `peak_at` is when the peak was first reached.
+pub data ServerLife {
+  shards: Int = 0,
+  taken: Int = 0,
+  stored: Int = 0,
+  peak: Int = 0,
+  peak_at: Moment,
+}
+
+fn ServerLife.add_space(edit self, kilobytes: Int, now: Moment) {
+  @stored += kilobytes
+  if @stored > @peak {
+    @peak = @stored
+    @peak_at = now
+  }
+}
+
 pub data Answer { took: Duration, shown: Int }
 pub data SearchLog { started_at: Moment, query: Query, answer: Answer? = none }
 
@@ -26,6 +43,7 @@ pub data Space { live_ads: Int = 0, live: Int = 0, written: Int = 0, reclaimed: 
 pub data History {
   periods: List<(Moment, Opening)> = [],
   shards: Map<ShardId, ShardLife> = Map(),
+  servers: Map<NodeId, ServerLife> = Map(),
   searches: Map<SearchId, SearchLog> = Map(),
   space: Space = Space {},
   days: List<Space> = [],  // as each one ended
@@ -38,16 +56,22 @@ pub data History {
 pub fn History.observe(edit self, event: Event, now: Moment) {
   match event {
     :period_opened(opening) => @periods.push((now, opening))
-    :shard_opened(shard) => @shards[shard] = ShardLife { opened_at: now }
+    :shard_opened(shard) => {
+      @shards[shard] = ShardLife { opened_at: now }
+      @servers.get_or_insert(shard.host, ServerLife { peak_at: now }).shards += 1
+    }
     :shard_sealed(shard) => @shards[shard].sealed_at = now
     :shard_dropped(shard, kilobytes) => {
       @shards[shard].dropped_at = now
       @shards[shard].reclaimed_kilobytes = kilobytes
       @space.reclaimed += kilobytes
+      @servers[shard.host].add_space(-kilobytes, now)
     }
     :stored(shard, source, ad) => {
       @shards[shard].taken += 1
       @space.written += ad.kilobytes
+      @servers[shard.host].taken += 1
+      @servers[shard.host].add_space(ad.kilobytes, now)
       if source == inbox { @posting_waits.push(now - ad.listed_at) }
     }
     :changed(change) => match change.action {
