@@ -1,13 +1,15 @@
 // Ads, what their sellers can do to them, and what buyers look for.
+import ./disk { max_ad_kilobytes }
 
 pub type AdId = Int
+pub type AdSize = u16 where it <= max_ad_kilobytes
 pub type Category = cars | homes | phones | furniture | fashion | pets
 
 pub data Ad {
   id: AdId,
   category: Category,
   price: Int,         // in whole reais
-  kilobytes: u16,     // the space that its text and photos take
+  kilobytes: AdSize,  // the space that its text and photos take
   listed_at: Moment,  // when it was posted or last renewed
   lifetime: Duration,
   revision: Int = 0,  // that of the latest change

@@ -12,19 +12,25 @@ import ./ids { ShardId }
 pub spec data World {
   slots: SpecMap<ShardId, Slot>,
   closed: SpecSet<ShardId>,  // sealed or dropped
+  barred: SpecSet<(ShardId, ShardId)>,  // a shard that has run out of room for a sender's ads
   sent: SpecSet<(ShardId, ShardId, Signal)>,  // by sender and receiver
   owner: ShardId,  // the one shard that may next change the ad
   listing: Ad?,  // the ad as its latest change left it, or none once it's sold or expired
 }
 
-pub type Step = apply(input: Input, now: Moment) | remind | seal | drop
+pub type Step = apply(input: Input, now: Moment) | remind | seal | bar(sender: ShardId) | drop
 
 pub spec fn World.slot(self, shard: ShardId) -> Slot { @slots.get(shard) else :vacant }
+
+spec fn World.is_closed_to(self, shard: ShardId, sender: ShardId) -> Bool {
+  @closed.has(shard) or @barred.has((shard, sender))
+}
 
 pub spec fn posted(ad: Ad, inbox: ShardId) -> World {
   World {
     slots: SpecMap<ShardId, Slot>().with_entry(inbox, :live(ad)),
     closed: SpecSet(),
+    barred: SpecSet(),
     sent: SpecSet(),
     owner: inbox,
     listing: ad,
@@ -37,6 +43,7 @@ pub spec fn World.after(self, shard: ShardId, step: Step) -> World {
     :apply(input, now) => @applied(shard, input, now)
     :remind => @reminded(shard)
     :seal => World { ..self, closed: @closed.with_key(shard) }
+    :bar(sender) => World { ..self, barred: @barred.with_key((shard, sender)) }
     :drop => @dropped(shard)
   }
 }
@@ -59,7 +66,7 @@ spec fn World.delivered(
   now: Moment,
 ) -> World {
   if not @sent.has((sender, shard, signal)) { return self }
-  slot = @slot(shard).after(:signal(sender, signal), not @closed.has(shard), now)
+  slot = @slot(shard).after(:signal(sender, signal), not @is_closed_to(shard, sender), now)
   World {
     ..self,
     slots: @slots.with_entry(shard, slot),
@@ -82,13 +89,13 @@ spec fn World.dropped(self, shard: ShardId) -> World {
   World { ..self, slots: @slots.without(shard), closed: @closed.with_key(shard) }
 }
 
-// The shard doesn't have the ad, and will never take it.
-spec fn World.refuses(self, shard: ShardId) -> Bool {
-  @slot(shard) is :vacant and @closed.has(shard)
+// The shard isn't taking the ad from that sender, and never will.
+spec fn World.refuses(self, shard: ShardId, sender: ShardId) -> Bool {
+  @is_closed_to(shard, sender) and not (@slot(shard) is :arriving(_, source) and source == sender)
 }
 
 pub spec fn World.has_let_go(self, shard: ShardId) -> Bool {
-  @slot(shard) is :moved or @refuses(shard)
+  @slot(shard) is :moved or (@slot(shard) is :vacant and @closed.has(shard))
 }
 
 spec fn World.is_slot_sound(self, shard: ShardId) -> Bool {
@@ -105,10 +112,10 @@ spec fn World.is_signal_sound(self, sender: ShardId, receiver: ShardId, signal: 
   match signal {
     :offer(ad) => @slot(sender) == :leaving(ad, receiver)
       or @slot(receiver) is not :vacant
-      or @closed.has(receiver)
+      or @is_closed_to(receiver, sender)
     :accepted =>
       @has_let_go(receiver) or (@slot(sender) is :arriving(_, source) and source == receiver)
-    :refused => @refuses(sender)
+    :refused => @refuses(sender, receiver)
     :released => @has_let_go(sender)
   }
 }

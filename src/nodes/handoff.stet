@@ -10,9 +10,10 @@
 // - A shard takes an ad only into a vacant slot, and a slot is vacant again only when its shard has
 //   been dropped, and so is closed for good. A late offer has nowhere to land.
 // - The target outlasts the source's wait, so a refusal that the source acts on means "never
-//   taken", and not "taken and since forgotten".
+//   taken", and not "taken and since forgotten". For the same reason, a shard that refuses an ad
+//   for lack of room goes on refusing that sender, even once there's room again.
 import ./ads { Ad, Change }
-import ./ids { ShardId }
+import ./ids { Arrival, ShardId, arrival_from }
 
 pub type Slot =
   | vacant
@@ -31,6 +32,11 @@ pub type Input =
   | move_to(ShardId)
   | expire
 
+// Only a signal can bring an ad, so the answer for any other input makes no difference.
+pub fn Input.arrival(self) -> Arrival {
+  if self is :signal(sender, _) { arrival_from(sender) } else { :moved }
+}
+
 pub fn Slot.ad(self) -> Ad? {
   match self {
     :arriving(ad, _) | :live(ad) | :leaving(ad, _) => ad
@@ -42,7 +48,7 @@ pub fn Slot.holds_ad(self) -> Bool { @ad() is not none }
 
 pub fn Slot.is_in_transfer(self) -> Bool { self is :arriving(_, _) | :leaving(_, _) }
 
-// `is_open` says whether the slot's shard still takes ads.
+// `is_open` says whether the slot's shard still takes ads from the sender.
 pub fn Slot.after(self, input: Input, is_open: Bool, now: Moment) -> Slot {
   // An ad ends only when its seller sells it or its time is up.
   claim if result is :sold(_) and result != self {

@@ -16,3 +16,10 @@ pub ShardId is Shown {
 
 // Where a new ad waits on the front end. Posting an ad is a transfer from here.
 pub const inbox = ShardId { period: 0, number: 0, host: front_end }
+
+// How an ad comes to a shard.
+pub type Arrival = new | moved
+
+pub fn arrival_from(source: ShardId) -> Arrival {
+  if source == inbox { :new } else { :moved }
+}

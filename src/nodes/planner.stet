@@ -1,4 +1,5 @@
 // Decides when a posting period begins, how many shards it has, and which servers host them.
+import ./disk { Disk }
 import ./ids { NodeId }
 import ./plan { Plan }
 import ./shard { Capacity, Percent }
@@ -26,6 +27,7 @@ pub data Policy {
   capacity: Capacity,
   threshold: Percent,
   period_length: Duration,
+  disk: Disk? = none,  // each server's
 }
 
 pub data Load {

@@ -2,7 +2,7 @@
 // on its public methods hold it to the steps that custody.stet allows.
 import ./ads { Ad, AdId, Change, Query }
 import ./handoff { Input, Slot }
-import ./ids { NodeId, ShardId, front_end }
+import ./ids { NodeId, ShardId, arrival_from, front_end }
 import ./messages { Message, Outbox, Transfer }
 import ./plan { Plan, Router }
 import ./planner { Load, Opening, Planner, Policy, planning_server }
@@ -14,7 +14,7 @@ pub type Server {
   id: NodeId,
   policy: Policy,
   planner: Planner?,
-  pub readonly store: Store = Store(),
+  pub readonly store: Store,
   filled: Int = 0,  // ads taken in this period, even by shards that have since been dropped
   router: Router = Router(),
   departures: Departures = Departures(),
@@ -25,10 +25,18 @@ pub type Server {
   // Every shard is held to the threshold that the server was started with.
   claim every _, shard in @store.shards { shard.threshold == @policy.threshold }
   claim every method { @policy == old @policy }
+  claim @store.disk == @policy.disk
 
   // A shard that's sealed or dropped never opens again.
   claim every method {
     @id == old @id and every id: ShardId { not (old @store).is_closed(id) or @store.is_closed(id) }
+  }
+
+  // Nor does one that has refused new ads ever take another.
+  claim every method {
+    every id: ShardId {
+      not (old @store).is_closed_to(id, :new) or @store.is_closed_to(id, :new)
+    }
   }
 
   claim every method except [receive, receive_transfer, apply] {
@@ -42,7 +50,7 @@ pub fn Server.new(id: NodeId, policy: Policy, now: Moment, edit out: Outbox) -> 
   claim result.departures.history.is_empty()
   claim out.gained_only(old out, (_, sent) => sent.is_routine())
 
-  var server = Server { id, policy, planner: none }
+  var server = Server { id, policy, planner: none, store: Store(policy.disk) }
   if id == planning_server {
     server.planner = Planner(policy, now)
     out.note(:period_opened(Opening {
@@ -67,12 +75,11 @@ pub fn Server.crash(edit self) {
 
 // A slot as a message leaves it. Nothing but a signal or a change touches one.
 spec fn slot_after(store: Store, id: ShardId, ad: AdId, message: Message, now: Moment) -> Slot {
-  slot = store.slot(id, ad)
   match message {
     :transfer(heard) if heard.to == id and heard.ad == ad and id.period <= store.period =>
-      slot.after(:signal(heard.from, heard.signal), not store.is_closed(id), now)
-    :change(change) if change.ad == ad => slot.after(:change(change), not store.is_closed(id), now)
-    else => slot
+      store.slot_after(id, ad, :signal(heard.from, heard.signal), now)
+    :change(change) if change.ad == ad => store.slot_after(id, ad, :change(change), now)
+    else => store.slot(id, ad)
   }
 }
 
@@ -136,6 +143,14 @@ pub fn Server.receive(edit self, message: Message, now: Moment, edit out: Outbox
       and @is_true_answer(request, reply, now)
     else => sent.is_routine()
   })
+
+  // A shard that refuses an ad has closed to its sender, even if it was only for lack of room.
+  claim if message is :transfer(heard)
+      and heard.signal is :offer(_)
+      and heard.to.period <= @store.period
+      and @store.slot(heard.to, heard.ad) is :vacant {
+    @store.is_closed_to(heard.to, arrival_from(heard.from))
+  }
 
   // Each ad that leaves is recorded, and nothing else is.
   claim @departures.history
@@ -224,7 +239,13 @@ fn Server.receive_transfer(edit self, transfer: Transfer, now: Moment, edit out:
   if transfer.to.period > @store.period { return }
 
   if transfer.signal is :refused { @router.avoid(transfer.from) }
+  was_open = @store.is_open(transfer.to)
   @apply(transfer.to, transfer.ad, :signal(transfer.from, transfer.signal), now, edit out)
+  if was_open and not @store.is_open(transfer.to) {
+    out.note(:shard_sealed(transfer.to))
+    @report_load(now, edit out)
+  }
+
   out.reply(transfer, @store.slot(transfer.to, transfer.ad))
 }
 
@@ -258,10 +279,14 @@ fn Server.receive_change(edit self, change: Change, now: Moment, edit out: Outbo
 // Every change to a slot goes through here, so that none escapes the bookkeeping.
 fn Server.apply(edit self, id: ShardId, ad: AdId, input: Input, now: Moment, edit out: Outbox) {
   spec was = old @store
-  claim @store.slot(id, ad) == was.slot(id, ad).after(input, not was.is_closed(id), now)
+  claim @store.slot(id, ad) == was.slot_after(id, ad, input, now)
     or (input is :move_to(_) and @store.slot(id, ad) == was.slot(id, ad))
   claim every shard: ShardId, other: AdId {
     (shard == id and other == ad) or @store.slot(shard, other) == was.slot(shard, other)
+  }
+
+  claim if input is :signal(_, :offer(_)) and @store.slot(id, ad) is :vacant {
+    @store.is_closed_to(id, input.arrival())
   }
 
   claim @store.period == was.period
@@ -277,10 +302,6 @@ fn Server.apply(edit self, id: ShardId, ad: AdId, input: Input, now: Moment, edi
       @filled += 1
       @recent_writes.push(now)
       out.note(:stored(id, source, stored))
-      if not @store.shards[id].is_open() {
-        out.note(:shard_sealed(id))
-        @report_load(now, edit out)
-      }
     }
     (:arriving(_, _), :live(_), _) => out.note(:arrived(id, ad))
     (:live(_), _, :change(change)) if after != before => {

@@ -1,6 +1,8 @@
+import ./disk { Disk }
 import ./handoff { Signal }
 import ./ids { inbox }
 import ./samples { any_car, at, car, newer, older, sale }
+import ./shard { Percent }
 
 const policy = Policy { servers: 2, capacity: 10, threshold: 25, period_length: 96h }
 const second_plan = Message.plan(Plan { period: 2, hosts: [2] })
@@ -157,4 +159,47 @@ test "each load counts the real writes, whatever came between" (episodes: List<E
     load = Load { server: 1, measured_at: at(time), period: 1, filled: last_ad, writes }
     expect server.swept(time).has(:load(load))
   }
+}
+
+// Server 2's shard of period 1 has filled its disk, up to the reserve. It also hosts period 2.
+fn full_server(reserve: Percent) -> Server {
+  var out = Outbox {}
+  var server =
+    Server(2, Policy { ..policy, disk: Disk { megabytes: 2, reserve } }, at(0s), edit out)
+  first = ShardId { period: 1, number: 2, host: 2 }
+  for id in [8, 9] {
+    for signal in [Signal.offer(Ad { ..car(id), kilobytes: 900 }), Signal.released] {
+      _ = server.given(:transfer(Transfer { ad: id, from: inbox, to: first, signal }))
+    }
+  }
+
+  _ = server.given(second_plan)
+  server
+}
+
+fn signals(messages: [Message]) -> List<Signal> {
+  messages.filter_map(message => if message is :transfer(sent) { sent.signal } else { none })
+}
+
+test "an offer that was refused for lack of room is still refused once there's room again" {
+  var server = full_server(0)
+  offer = signal(each(inbox, older), newer, :offer(car(1)))
+  expect signals(server.given(offer)) == [:refused]
+
+  _ = server.swept(100h)
+  server.crash()
+  expect server.store.kilobytes == 0
+  expect signals(server.given(offer, 100h)) == [:refused]
+}
+
+test "a full server still takes a moved ad into its reserve" {
+  var server = full_server(50)
+  expect signals(server.given(signal(inbox, newer, :offer(car(1))))) == [:refused]
+  expect signals(server.given(signal(older, newer, :offer(car(1))))) == [:accepted]
+}
+
+test "a full server still answers searches and makes changes" {
+  var server = full_server(0)
+  expect server.given(:change(sale(8))) == [:confirmed(sale(8))]
+  expect server.answer(:scan(1, any_car, 0), at(1h)) == :found(1, [Ad { ..car(9), kilobytes: 900 }])
 }

@@ -1,6 +1,7 @@
 // A shard takes ads until it's sealed. Their space comes back only when it's dropped whole.
 import ./ads { Ad, AdId }
 import ./handoff { Input, Slot }
+import ./ids { Arrival }
 
 pub type Percent = Int where 0 <= it <= 100
 pub type Capacity = Int where it >= 1
@@ -10,6 +11,7 @@ pub type Shard {
   pub readonly capacity: Capacity,
   pub readonly threshold: Percent,
   pub readonly sealed_at: Moment? = none,
+  pub readonly refuses_new: Bool = false,       // It has refused a new ad for lack of room.
   pub readonly slots: Map<AdId, Slot> = Map(),  // one for every ad that it ever took
   pub readonly transfers: Set<AdId> = Set(),
   pub readonly held: Int = 0,
@@ -43,6 +45,15 @@ pub fn Shard.seal(edit self, now: Moment) {
   if @is_open() { @sealed_at = now }
 }
 
+pub fn Shard.takes(self, arrival: Arrival) -> Bool {
+  @is_open() and not (arrival is :new and @refuses_new)
+}
+
+// With no room for moved ads there's none for new ones either, so that seals it.
+pub fn Shard.stop_taking(edit self, arrival: Arrival, now: Moment) {
+  if arrival is :new { @refuses_new = true } else { @seal(now) }
+}
+
 // Why this ad should go to a newer shard, or none if it should stay.
 pub fn Shard.move_reason(self, ad: Ad) -> MoveReason? {
   sealed_at = try @sealed_at
@@ -50,13 +61,20 @@ pub fn Shard.move_reason(self, ad: Ad) -> MoveReason? {
   if 100 * @held < @threshold * @slots.size { :survivor } else { none }
 }
 
+pub spec fn space_taken(before: Slot, after: Slot) -> Int {
+  if before is :vacant and after.ad() is some(ad) { ad.kilobytes } else { 0 }
+}
+
 // The only way to change a slot. A move that has no reason does nothing.
 pub fn Shard.apply(edit self, id: AdId, input: Input, now: Moment) {
   require if input is :signal(_, :offer(ad)) { ad.id == id } else { true }
-  claim @slot(id) == (old self).slot(id).after(input, (old self).is_open(), now)
+  claim @slot(id) == (old self).slot(id).after(input, (old self).takes(input.arrival()), now)
     or (input is :move_to(_) and @slot(id) == (old self).slot(id))
   claim every other: AdId { other == id or @slot(other) == (old self).slot(other) }
   claim (old self).is_open() or @sealed_at == old @sealed_at
+
+  // Each ad that it takes uses space, and nothing gives any back.
+  claim @kilobytes == old @kilobytes + space_taken((old self).slot(id), @slot(id))
 
   // An ad leaves only if it was renewed after the seal, or the live share is below the threshold.
   claim if (old self).slot(id) is :live(ad) and @slot(id) is :leaving(_, _) {
@@ -67,7 +85,7 @@ pub fn Shard.apply(edit self, id: AdId, input: Input, now: Moment) {
 
   before = @slot(id)
   if input is :move_to(_) and before is :live(ad) and @move_reason(ad) is none { return }
-  after = before.after(input, @is_open(), now)
+  after = before.after(input, @takes(input.arrival()), now)
   if after == before { return }
 
   @slots[id] = after

@@ -1,11 +1,14 @@
 // The shards on one server's disk. Its claims hold it to the steps that custody.stet allows.
 import ./ads { Ad, AdId, Query }
 import ./directory { Directory }
+import ./disk { Disk }
 import ./handoff { Input, Slot }
-import ./ids { ShardId }
-import ./shard { Capacity, Percent, Shard }
+import ./ids { Arrival, ShardId, inbox }
+import ./shard { Capacity, Percent, Shard, space_taken }
 
 pub type Store {
+  pub readonly disk: Disk?,
+  pub readonly kilobytes: Int = 0,
   pub readonly period: Int = 0,  // the newest that has begun here
   pub readonly shards: Map<ShardId, Shard> = Map(),
   directory: Directory = Directory(),
@@ -13,9 +16,20 @@ pub type Store {
   claim every id, _ in @shards { id.period <= @period }
   claim every id: ShardId, ad: AdId { @directory.has(ad, id) == (@slot(id, ad) is not :vacant) }
 
-  // A shard that's sealed or dropped never opens again.
+  // It never stores more than its disk holds.
+  claim @kilobytes == @shards.values().sum(shard => shard.kilobytes)
+  claim if @disk is some(limit) { @kilobytes <= 1000 * limit.megabytes }
+  claim every method { @disk == old @disk }
+
+  // A shard that's sealed or dropped never opens again, nor does one that has refused new ads.
   claim every method {
     every id: ShardId { not (old self).is_closed(id) or @is_closed(id) }
+  }
+
+  claim every method {
+    every id: ShardId {
+      not (old self).is_closed_to(id, :new) or @is_closed_to(id, :new)
+    }
   }
 
   // Only the handoff's rules change or remove an ad, whether it's live or being transferred.
@@ -26,7 +40,9 @@ pub type Store {
     }
   }
 
-pub fn Store.new() -> Store { Store {} }
+pub fn Store.new(disk: Disk? = none) -> Store { Store { disk } }
+
+pub fn Store.has_room(self, arrival: Arrival) -> Bool { disk.has_room(@disk, arrival, @kilobytes) }
 
 pub fn Store.slot(self, id: ShardId, ad: AdId) -> Slot {
   if @shards.get(id) is some(shard) { shard.slot(ad) } else { :vacant }
@@ -53,9 +69,23 @@ pub fn Store.matching(self, query: Query, now: Moment) -> List<Ad> {
   found
 }
 
+pub fn Store.is_open(self, id: ShardId) -> Bool {
+  @shards.get(id) is some(shard) and shard.is_open()
+}
+
 // A dropped shard leaves no record. It's known by being absent from a period that has begun.
 pub spec fn Store.is_closed(self, id: ShardId) -> Bool {
   if @shards.get(id) is some(shard) { not shard.is_open() } else { id.period <= @period }
+}
+
+pub spec fn Store.is_closed_to(self, id: ShardId, arrival: Arrival) -> Bool {
+  @is_closed(id) or (arrival is :new and @shards.get(id) is some(shard) and shard.refuses_new)
+}
+
+// The slot as this input would leave it.
+pub spec fn Store.slot_after(self, id: ShardId, ad: AdId, input: Input, now: Moment) -> Slot {
+  is_open = not @is_closed_to(id, input.arrival()) and @has_room(input.arrival())
+  @slot(id, ad).after(input, is_open, now)
 }
 
 pub fn Store.begin_period(
@@ -75,14 +105,32 @@ pub fn Store.seal(edit self, id: ShardId, now: Moment) { @shards[id].seal(now) }
 
 pub fn Store.apply(edit self, id: ShardId, ad: AdId, input: Input, now: Moment) {
   require id.period <= @period
-  claim @slot(id, ad) == (old self).slot(id, ad).after(input, not (old self).is_closed(id), now)
+  claim @slot(id, ad) == (old self).slot_after(id, ad, input, now)
     or (input is :move_to(_) and @slot(id, ad) == (old self).slot(id, ad))
   claim every shard: ShardId, other: AdId {
     (shard == id and other == ad) or @slot(shard, other) == (old self).slot(shard, other)
   }
 
+  // A refusal is final, so a late copy of the offer is refused too.
+  claim if input is :signal(_, :offer(_)) and @slot(id, ad) is :vacant {
+    @is_closed_to(id, input.arrival())
+  }
+
+  // A new ad never uses the reserve.
+  claim @kilobytes == old @kilobytes + space_taken((old self).slot(id, ad), @slot(id, ad))
+  claim if @disk is some(limit)
+      and input is :signal(sender, _)
+      and sender == inbox
+      and @kilobytes != old @kilobytes {
+    100 * @kilobytes <= (100 - limit.reserve) * 1000 * limit.megabytes
+  }
+
+  lacks_room = input is :signal(_, :offer(_)) and not @has_room(input.arrival())
   edit shard = @shards.get(id) else return
+  if lacks_room and shard.slot(ad) is :vacant { shard.stop_taking(input.arrival(), now) }
+  before = shard.kilobytes
   shard.apply(ad, input, now)
+  @kilobytes += shard.kilobytes - before
   if shard.slot(ad) is not :vacant { @directory.add(ad, id) }
 }
 
@@ -90,5 +138,6 @@ pub fn Store.apply(edit self, id: ShardId, ad: AdId, input: Input, now: Moment) 
 pub fn Store.drop_if_finished(edit self, id: ShardId) -> Shard? {
   if not @shards[id].can_be_dropped() { return none }
   @directory.remove(@shards[id].slots.keys(), id)
+  @kilobytes -= @shards[id].kilobytes
   @shards.swap_remove(id)
 }
