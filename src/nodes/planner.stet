@@ -1,5 +1,5 @@
 // Decides when a posting period begins, how many shards it has, and which servers host them.
-import ./disk { Disk }
+import ./disk { Disk, has_room }
 import ./ids { NodeId }
 import ./plan { Plan }
 import ./shard { Capacity, Percent }
@@ -19,6 +19,9 @@ pub const report_interval = 1h
 // A server that has sent no report for this long is given no new shards.
 const max_silence = 3h
 
+// What a plan allows for each ad of a shard's capacity.
+const planned_ad_kilobytes = 500
+
 // Each server keeps the first plan, which has a shard for each, so memory grows with the square.
 pub type ServerCount = Int where 1 <= it <= 1000
 
@@ -34,8 +37,9 @@ pub data Load {
   server: NodeId,
   measured_at: Moment,
   period: Int,
-  filled: Int,  // ads taken by this server's shards of that period
-  writes: Int,  // ads taken or changed in the last day, in any of its shards
+  filled: Int,         // ads taken by this server's shards of that period
+  writes: Int,         // ads taken or changed in the last day, in any of its shards
+  kilobytes: Int = 0,  // used by all its shards
 }
 
 pub type Cause = start | filled | aged
@@ -95,7 +99,7 @@ pub fn Planner.hear(edit self, load: Load, now: Moment) -> Opening? {
   count = shard_count(expected, @policy.capacity, @plan.hosts.size)
   ads_per_day = filled * (24h / 1m) / minutes
   reachable = loads.filter(each => @informed_at - each.measured_at <= max_silence)
-  @plan = Plan { period: @plan.period + 1, hosts: choose_hosts(reachable, count, ads_per_day) }
+  @plan = Plan { period: @plan.period + 1, hosts: @policy.place(reachable, count, ads_per_day) }
   @opened_at = now
   Opening { plan: @plan, cause, ads_per_day }
 }
@@ -116,14 +120,50 @@ fn shard_count(expected_ads: Int, capacity: Capacity, previous_count: Int) -> In
   (100 * expected_ads).ceil_div(fill_percent * capacity).clamp(1, max_growth * previous_count)
 }
 
+// How many new shards a server has room for, or none if there's no limit. A shard for a single ad
+// needs less than 1 MB, but on a full server it would take nothing.
+fn Policy.shards_that_fit(self, load: Load) -> Int? {
+  claim (result is none) == (@disk is none)
+  claim if result is some(count) and @disk is some(limit) {
+    spec free = 1000 * limit.megabytes * (100 - limit.reserve) / 100 - load.kilobytes
+    if free < 1000 { count == 0 } else { 0 <= free - count * 500 * @capacity < 500 * @capacity }
+  }
+
+  limit = try @disk
+  if not has_room(limit, :new, load.kilobytes) { return 0 }
+  limit.room(:new, load.kilobytes) / (planned_ad_kilobytes * @capacity)
+}
+
+data Candidate { server: NodeId, writes: Int, places: Int }
+
+// Hosts for as many of the wanted shards as fit. If none does, the emptiest server gets one.
+fn Policy.place(self, loads: [Load], wanted: Int, ads_per_day: Int) -> List<NodeId> {
+  candidates = loads
+    .map(load => Candidate {
+      server: load.server,
+      writes: load.writes,
+      places: @shards_that_fit(load) else wanted,
+    })
+    .filter(candidate => candidate.places > 0)
+  count = min(wanted, candidates.sum(candidate => candidate.places))
+  if count > 0 { return choose_hosts(candidates, count, ads_per_day) }
+
+  emptiest = loads.min_by(load => (load.kilobytes, load.server))
+    else panic("the server that just reported is reachable")
+  [emptiest.server]
+}
+
 // Gives each shard to the quietest server, counting the traffic that its new shards will bring.
-fn choose_hosts(take loads: List<Load>, count: Int, ads_per_day: Int) -> List<NodeId> {
+fn choose_hosts(take candidates: List<Candidate>, count: Int, ads_per_day: Int) -> List<NodeId> {
   var hosts = List<NodeId>()
   for _ in 0..count {
-    quietest = loads.find_min_by(load => (load.writes, load.server))
-      else panic("the server that just reported is reachable")
-    hosts.push(loads[quietest].server)
-    loads[quietest].writes += max(ads_per_day / count, 1)
+    at = candidates.find_min_by(each => (each.writes, each.server))
+      else panic("there's a place for every shard")
+    edit quietest = candidates[at]
+    hosts.push(quietest.server)
+    quietest.writes += max(ads_per_day / count, 1)
+    quietest.places -= 1
+    if quietest.places == 0 { candidates.swap_remove(at) }
   }
 
   hosts

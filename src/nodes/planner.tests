@@ -81,3 +81,58 @@ test "a period that fills before a server's first report doesn't pass that serve
   for server in 1..=3 { _ = planner.report(server, 48m, 1, writes: 1) }
   expect planner.report(4, 48m, 1, writes: 1)?.plan.hosts.has(5) == true
 }
+
+// Outside the reserve each disk has 150 MB, which is room for three shards.
+const with_disks = Policy {
+  servers: 3,
+  capacity: 100,
+  threshold: 25,
+  period_length: 96h,
+  disk: Disk { megabytes: 200, reserve: 25 },
+}
+
+// Server 1 is the quietest by far, and then server 2.
+fn loads_storing(kilobytes: [Int]) -> List<Load> {
+  List.filled_by(kilobytes.size, index => Load {
+    server: index + 1,
+    measured_at: at(0s),
+    period: 1,
+    filled: 0,
+    writes: 1000 * index,
+    kilobytes: kilobytes[index],
+  })
+}
+
+test "the quietest server gets only the shards that fit outside its reserve" {
+  expect with_disks.place(loads_storing([0, 0, 0]), 4, 100) == [1, 1, 1, 2]
+  expect with_disks.place(loads_storing([50_000, 0, 0]), 4, 100) == [1, 1, 2, 2]
+  expect with_disks.place(loads_storing([50_001, 100_001, 0]), 2, 100) == [1, 3]
+}
+
+test "a period gets no more shards than fit" {
+  expect with_disks.place(loads_storing([100_000, 190_000, 1]), 9, 100) == [1, 3, 3]
+}
+
+test "if no shard fits, the server with most room gets one, even if all are into the reserve" {
+  expect with_disks.place(loads_storing([120_000, 110_000, 110_000]).reversed(), 4, 100) == [2]
+  expect with_disks.place(loads_storing([190_000, 180_000, 170_000]), 4, 100) == [3]
+}
+
+test "a shard for a single ad doesn't go to a full server while another has room" {
+  expect Policy { ..with_disks, capacity: 1 }.place(loads_storing([149_001, 149_000]), 3, 100)
+    == [2, 2]
+}
+
+test "a silent server gets no shard, though it has the most room" {
+  var planner = Planner(with_disks, at(0s))
+  load = Load {
+    server: 2,
+    measured_at: at(96h),
+    period: 1,
+    filled: 0,
+    writes: 0,
+    kilobytes: 140_000,
+  }
+
+  expect planner.hear(load, at(96h))?.plan.hosts == [2]
+}

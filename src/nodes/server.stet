@@ -350,6 +350,7 @@ fn Server.report_load(edit self, now: Moment, edit out: Outbox) {
     period: @store.period,
     filled: @filled,
     writes: @recent_writes.size,
+    kilobytes: @store.kilobytes,
   }
 
   out.send(planning_server, :load(load))

@@ -108,7 +108,7 @@ test "a shard that fills and is dropped within its period still counts in the lo
   }
 
   _ = server.given(:change(sale(1)))
-  load = Load { server: 1, measured_at: at(2h), period: 1, filled: 1, writes: 2 }
+  load = Load { server: 1, measured_at: at(2h), period: 1, filled: 1, writes: 2, kilobytes: 0 }
   expect server.swept(2h).has(:load(load)) and server.store.shards.is_empty()
 
   // A crash loses neither count, and `filled` starts again with each period.
@@ -156,7 +156,15 @@ test "each load counts the real writes, whatever came between" (episodes: List<E
     }
 
     writes = written_at.count(written => written > time - 24h)
-    load = Load { server: 1, measured_at: at(time), period: 1, filled: last_ad, writes }
+    load = Load {
+      server: 1,
+      measured_at: at(time),
+      period: 1,
+      filled: last_ad,
+      writes,
+      kilobytes: 100 * last_ad,
+    }
+
     expect server.swept(time).has(:load(load))
   }
 }
