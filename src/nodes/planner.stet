@@ -1,6 +1,6 @@
 // Decides when a posting period begins, how many shards it has, and which servers host them.
 import ./disk { Disk, has_room }
-import ./ids { NodeId }
+import ./ids { Arrival, NodeId }
 import ./plan { Plan }
 import ./shard { Capacity, Percent }
 
@@ -37,12 +37,18 @@ pub data Load {
   server: NodeId,
   measured_at: Moment,
   period: Int,
-  filled: Int,         // ads taken by this server's shards of that period
-  writes: Int,         // ads taken or changed in the last day, in any of its shards
-  kilobytes: Int = 0,  // used by all its shards
+  filled: Int,             // ads taken by this server's shards of that period
+  writes: Int,             // ads taken or changed in the last day, in any of its shards
+  kilobytes: Int = 0,      // used by all its shards
+  takes_new: Bool = true,  // whether any of its shards of that period still does
+  takes_moved: Bool = true,
 }
 
-pub type Cause = start | filled | aged
+fn Load.takes(self, arrival: Arrival) -> Bool {
+  if arrival is :new { @takes_new } else { @takes_moved }
+}
+
+pub type Cause = start | filled | aged | disk
 pub data Opening { plan: Plan, cause: Cause, ads_per_day: Int? }
 
 pub type Planner {
@@ -98,17 +104,42 @@ pub fn Planner.hear(edit self, load: Load, now: Moment) -> Opening? {
   expected = filled * (@policy.period_length / 1m) / minutes
   count = shard_count(expected, @policy.capacity, @plan.hosts.size)
   ads_per_day = filled * (24h / 1m) / minutes
-  reachable = loads.filter(each => @informed_at - each.measured_at <= max_silence)
+  reachable = loads.filter(each => @is_reachable(each))
   @plan = Plan { period: @plan.period + 1, hosts: @policy.place(reachable, count, ads_per_day) }
   @opened_at = now
   Opening { plan: @plan, cause, ads_per_day }
 }
 
+fn Planner.is_reachable(self, load: Load) -> Bool { @informed_at - load.measured_at <= max_silence }
+
 fn Planner.cause_to_open(self, filled: Int, age: Duration, listened: Duration) -> Cause? {
+  // While no server has room, no period opens for `disk`.
+  claim if result is some(:disk) {
+    @policy.disk is some(limit)
+      and any _, load in @loads { 1000 * limit.megabytes - load.kilobytes >= 1000 }
+  }
+
   if 100 * filled >= fill_percent * @policy.capacity * @plan.hosts.size { return :filled }
 
+  is_old = age >= @policy.period_length
+  if @needs_other_hosts(:new) or @needs_other_hosts(:moved) {
+    return if is_old { :aged } else { :disk }
+  }
+
   // Just after a crash the reports are out of date, and an old period can wait for new ones.
-  if age >= @policy.period_length and listened >= report_interval { :aged } else { none }
+  if is_old and listened >= report_interval { :aged } else { none }
+}
+
+// No shard of the period takes such ads, though some server could. A host that hasn't reported on
+// this period may still be taking them.
+fn Planner.needs_other_hosts(self, arrival: Arrival) -> Bool {
+  @policy.disk is not none
+    and @plan.hosts.all(
+      host => @loads[host].period == @plan.period and not @loads[host].takes(arrival)
+    )
+    and @loads.any(
+      (_, load) => @is_reachable(load) and has_room(@policy.disk, arrival, load.kilobytes)
+    )
 }
 
 // The fewest shards that would last a whole period.

@@ -136,3 +136,66 @@ test "a silent server gets no shard, though it has the most room" {
 
   expect planner.hear(load, at(96h))?.plan.hosts == [2]
 }
+
+// None of its shards takes new ads. They take moved ones if it has room for those.
+fn Planner.report_stopped(
+  edit self,
+  server: NodeId,
+  time: Duration,
+  kilobytes: Int,
+  filled: Int = 10,
+) -> Opening? {
+  takes_moved = kilobytes <= 199_000
+  load = Load {
+    server,
+    measured_at: at(time),
+    period: @plan.period,
+    filled,
+    writes: 0,
+    kilobytes,
+    takes_new: false,
+    takes_moved,
+  }
+
+  @hear(load, at(time))
+}
+
+test "a period opens for disk once no shard takes new ads and some server could" {
+  var planner = Planner(with_disks, at(0s))
+  expect planner.report_stopped(1, 1h, 0) is none and planner.report_stopped(2, 1h, 150_000) is none
+  opening = planner.report_stopped(3, 1h, 150_000)
+  expect opening?.cause == :disk and opening?.plan.hosts == [1, 1, 1]
+
+  // Server 1's last report was about the old period.
+  expect planner.report_stopped(2, 2h, 150_000) is none
+}
+
+test "while no server has room, no period opens for disk" {
+  var planner = Planner(with_disks, at(0s))
+  kilobytes = each(149_001, 199_001)
+  for server in 1..=3 { expect planner.report_stopped(server, 1h, kilobytes) is none }
+  expect planner.report_stopped(2, 2h, 149_000)?.plan == Plan { period: 2, hosts: [2] }
+}
+
+test "a period opens for moved ads, though every server is full" {
+  var planner = Planner(with_disks, at(0s))
+  for server in 1..=3 { _ = planner.report_stopped(server, 95h, 170_000) }
+  expect planner.report_stopped(1, 96h, 170_000)?.plan.hosts == [1]
+  expect planner.report_stopped(1, 97h, 199_000) is none
+  opening = planner.report_stopped(1, 97h, 199_001)
+  expect opening?.cause == :disk and opening?.plan.hosts == [2]
+}
+
+test "a silent server's room opens no period" {
+  var planner = Planner(with_disks, at(0s))
+  _ = planner.report_stopped(1, 1h, 0)
+  for server in 2..=3 { expect planner.report_stopped(server, 5h, 150_000) is none }
+}
+
+test "filled and aged come before disk, even just after the planner's crash" {
+  (time, filled, cause) = each((1h, 220, Cause.filled), (96h, 10, Cause.aged), (1h, 10, Cause.disk))
+  var planner = Planner(with_disks, at(0s))
+  for server in 1..=2 { _ = planner.report_stopped(server, time - 1m, 150_000) }
+  if each(true, false) { planner.crash() }
+  expect planner.report_stopped(3, time, 0, filled)?.cause == cause
+}

@@ -2,7 +2,7 @@
 // on its public methods hold it to the steps that custody.stet allows.
 import ./ads { Ad, AdId, Change, Query }
 import ./handoff { Input, Slot }
-import ./ids { NodeId, ShardId, arrival_from, front_end }
+import ./ids { Arrival, NodeId, ShardId, arrival_from, front_end }
 import ./messages { Message, Outbox, Transfer }
 import ./plan { Plan, Router }
 import ./planner { Load, Opening, Planner, Policy, planning_server }
@@ -16,6 +16,7 @@ pub type Server {
   planner: Planner?,
   pub readonly store: Store,
   filled: Int = 0,  // ads taken in this period, even by shards that have since been dropped
+  open_shards: Set<ShardId> = Set(),  // so that a report needn't go through the sealed ones
   router: Router = Router(),
   departures: Departures = Departures(),
   recent_writes: List<Moment> = [],  // on disk, so that a crash doesn't make it look idle
@@ -193,6 +194,11 @@ pub fn Server.sweep(edit self, now: Moment, edit out: Outbox) {
 
     @expire_ads(id, now, edit out)
     @start_moves(id, now, edit out)
+    if @store.shards[id].is_spent() {
+      @store.seal(id, now)
+      @note_seal(id, edit out)
+    }
+
     if @store.drop_if_finished(id) is some(shard) { out.note(:shard_dropped(id, shard.kilobytes)) }
   }
 
@@ -239,14 +245,19 @@ fn Server.receive_transfer(edit self, transfer: Transfer, now: Moment, edit out:
   if transfer.to.period > @store.period { return }
 
   if transfer.signal is :refused { @router.avoid(transfer.from) }
-  was_open = @store.is_open(transfer.to)
+  had_room = @room()
   @apply(transfer.to, transfer.ad, :signal(transfer.from, transfer.signal), now, edit out)
-  if was_open and not @store.is_open(transfer.to) {
-    out.note(:shard_sealed(transfer.to))
-    @report_load(now, edit out)
-  }
-
+  has_sealed = @open_shards.has(transfer.to) and not @store.shards[transfer.to].is_open()
+  if has_sealed { @note_seal(transfer.to, edit out) }
+  if has_sealed or @room() != had_room { @report_load(now, edit out) }
   out.reply(transfer, @store.slot(transfer.to, transfer.ad))
+}
+
+fn Server.room(self) -> (Bool, Bool) { (@store.has_room(:new), @store.has_room(:moved)) }
+
+fn Server.note_seal(edit self, id: ShardId, edit out: Outbox) {
+  @open_shards.swap_remove(id)
+  out.note(:shard_sealed(id))
 }
 
 // Every server is sent each change, and only the shard where the ad is live acts on it.
@@ -333,12 +344,13 @@ fn Server.follow(edit self, plan: Plan, now: Moment, edit out: Outbox) {
   for id in @store.shards.keys() {
     if not @store.shards[id].is_open() { continue }
     @store.seal(id, now)
-    out.note(:shard_sealed(id))
+    @note_seal(id, edit out)
   }
 
   @filled = 0
   hosted = plan.shards().filter(id => id.host == @id)
   @store.begin_period(plan.period, hosted, @policy.capacity, @policy.threshold)
+  @open_shards = Set.of(hosted)
   for id in hosted { out.note(:shard_opened(id)) }
 }
 
@@ -351,9 +363,15 @@ fn Server.report_load(edit self, now: Moment, edit out: Outbox) {
     filled: @filled,
     writes: @recent_writes.size,
     kilobytes: @store.kilobytes,
+    takes_new: @takes(:new),
+    takes_moved: @takes(:moved),
   }
 
   out.send(planning_server, :load(load))
+}
+
+fn Server.takes(self, arrival: Arrival) -> Bool {
+  @store.has_room(arrival) and @open_shards.any(id => @store.shards[id].takes(arrival))
 }
 
 fn Server.receive_load(edit self, load: Load, now: Moment, edit out: Outbox) {

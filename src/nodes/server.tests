@@ -108,7 +108,16 @@ test "a shard that fills and is dropped within its period still counts in the lo
   }
 
   _ = server.given(:change(sale(1)))
-  load = Load { server: 1, measured_at: at(2h), period: 1, filled: 1, writes: 2, kilobytes: 0 }
+  load = Load {
+    server: 1,
+    measured_at: at(2h),
+    period: 1,
+    filled: 1,
+    writes: 2,
+    takes_new: false,
+    takes_moved: false,
+  }
+
   expect server.swept(2h).has(:load(load)) and server.store.shards.is_empty()
 
   // A crash loses neither count, and `filled` starts again with each period.
@@ -210,4 +219,38 @@ test "a full server still answers searches and makes changes" {
   var server = full_server(0)
   expect server.given(:change(sale(8))) == [:confirmed(sale(8))]
   expect server.answer(:scan(1, any_car, 0), at(1h)) == :found(1, [Ad { ..car(9), kilobytes: 900 }])
+}
+
+fn loads(messages: [Message]) -> List<(Int, Bool, Bool)> {
+  messages.filter_map(message => {
+    :load(load) = message else return none
+    some((load.kilobytes, load.takes_new, load.takes_moved))
+  })
+}
+
+test "a server reports at once when it becomes full, and again when its reserve runs out" {
+  var out = Outbox {}
+  var server =
+    Server(1, Policy { ..policy, disk: Disk { megabytes: 3, reserve: 34 } }, at(0s), edit out)
+  reports = [(1, inbox), (2, inbox), (3, newer), (4, newer)].map(((id, from)) => {
+    offer = Signal.offer(Ad { ..car(id), kilobytes: 600 })
+    loads(server.given(:transfer(Transfer { ad: id, from, to: older, signal: offer })))
+  })
+
+  expect reports == [[], [(1200, false, true)], [], [(2400, false, false)]]
+}
+
+test "a shard that has refused new ads doesn't count as taking them once there's room again" {
+  var server = full_server(0)
+  _ = server.given(signal(inbox, newer, :offer(car(1))))
+  expect loads(server.swept(100h)) == [(0, false, true)]
+}
+
+test "a shard that filled the disk is dropped once its ads are gone, though its period goes on" {
+  var out = Outbox {}
+  disk = Disk { megabytes: 1, reserve: 0 }
+  var server = Server(1, Policy { ..policy, period_length: 1000h, disk }, at(0s), edit out)
+  for id in [1, 2] { server.take_post(car(id), 1h) }
+  expect loads(server.swept(99h)) == [(100, false, false)]
+  expect loads(server.swept(100h)) == [(0, false, false)] and server.store.shards.is_empty()
 }

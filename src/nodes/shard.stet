@@ -54,6 +54,12 @@ pub fn Shard.stop_taking(edit self, arrival: Arrival, now: Moment) {
   if arrival is :new { @refuses_new = true } else { @seal(now) }
 }
 
+// It's kept open only for moved ads, and all of its space is dead. Until it's sealed it can't be
+// dropped, and so could keep its server full for the rest of the period.
+pub fn Shard.is_spent(self) -> Bool {
+  @is_open() and @refuses_new and @held == 0 and @kilobytes > 0
+}
+
 // Why this ad should go to a newer shard, or none if it should stay.
 pub fn Shard.move_reason(self, ad: Ad) -> MoveReason? {
   sealed_at = try @sealed_at

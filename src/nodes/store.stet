@@ -69,10 +69,6 @@ pub fn Store.matching(self, query: Query, now: Moment) -> List<Ad> {
   found
 }
 
-pub fn Store.is_open(self, id: ShardId) -> Bool {
-  @shards.get(id) is some(shard) and shard.is_open()
-}
-
 // A dropped shard leaves no record. It's known by being absent from a period that has begun.
 pub spec fn Store.is_closed(self, id: ShardId) -> Bool {
   if @shards.get(id) is some(shard) { not shard.is_open() } else { id.period <= @period }

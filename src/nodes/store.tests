@@ -31,7 +31,7 @@ test "new ads stop short of the reserve, and moved ones short of the disk's end"
   expect store.offer(newer, 4, 999) and store.offer(newer, 5, 1000) and store.offer(newer, 6, 1)
 
   // A repeated offer needs no room.
-  expect store.offer(newer, 6, 1) and store.is_open(older)
-  expect not store.offer(newer, 7, 1) and not store.is_open(older)
+  expect store.offer(newer, 6, 1) and store.shards[older].is_open()
+  expect not store.offer(newer, 7, 1) and not store.shards[older].is_open()
   expect store.kilobytes == 3001
 }
