@@ -171,3 +171,14 @@ pub proof fn listing_changes_only_for_a_reason(world: World, shard: ShardId, ste
       }
   }
 }
+
+// The front end turns an ad away by expiring it in the inbox, which does nothing while an offer is
+// unanswered. That ends the listing, so by `sold_ad_never_returns` no shard ever holds the ad.
+pub proof fn turned_away_ad_is_nowhere(world: World, inbox: ShardId, other: ShardId, now: Moment) {
+  require world.is_sound()
+
+  spec next = world.after(inbox, :apply(:expire, now))
+  claim if next.slot(inbox) != world.slot(inbox) {
+    next.listing is none and (other == inbox or not world.slot(other).holds_ad())
+  }
+}

@@ -17,10 +17,12 @@ pub type Command = post(Ad) | change(ad: AdId, lifetime: Duration, action: Actio
 data Backlog { changes: List<Change>, lifetime: Duration, first_sent_at: Moment, retry_at: Moment }
 
 pub type Front {
+  policy: Policy,
   servers: List<NodeId>,
   router: Router = Router(),
   posts: Map<AdId, Slot> = Map(),  // the inbox
   backlogs: Map<AdId, Backlog> = Map(),
+  held_changes: Map<AdId, List<Change>> = Map(),  // not sent, since no server has these ads
   searches: Map<SearchId, Search> = Map(),
   last_revision: Int = 0,
   last_search: SearchId = 0,
@@ -28,16 +30,16 @@ pub type Front {
   // No number is used twice, so a late reply can't be taken for a newer search's.
   claim every id, _ in @searches { id <= @last_search }
   claim every method {
-    @last_search >= old @last_search and @servers == old @servers
+    @last_search >= old @last_search and @servers == old @servers and @policy == old @policy
   }
 
 pub fn Front.new(policy: Policy) -> Front {
-  claim result.posts.is_empty() and result.searches.is_empty()
+  claim result.policy == policy and result.posts.is_empty() and result.searches.is_empty()
   claim every server: NodeId {
     result.servers.has(server) == (1 <= server <= policy.servers)
   }
 
-  var front = Front { servers: policy.server_ids() }
+  var front = Front { policy, servers: policy.server_ids() }
   front.router.learn(policy.first_plan())
   front
 }
@@ -90,9 +92,15 @@ pub fn Front.submit(edit self, command: Command, now: Moment, edit out: Outbox) 
     }
     :change(ad, lifetime, action) => {
       @last_revision += 1
+      change = Change { ad, revision: @last_revision, action }
+      if edit @held_changes.get(ad) is some(held) {
+        held.push(change)
+        return
+      }
+
       empty = Backlog { changes: [], lifetime, first_sent_at: now, retry_at: now }
       edit backlog = @backlogs.get_or_insert(ad, empty)
-      backlog.changes.push(Change { ad, revision: @last_revision, action })
+      backlog.changes.push(change)
       backlog.send(@servers, now, edit out)
     }
     :search(query) => {
@@ -158,12 +166,29 @@ pub fn Front.receive(edit self, message: Message, now: Moment, edit out: Outbox)
   }
 }
 
+// There are disks, and an ad that had expired with no unanswered offer is now gone from the inbox.
+spec fn Front.has_turned_away(self, earlier: Front, id: AdId, now: Moment) -> Bool {
+  @policy.disk is not none
+    and earlier.slot(id) is :live(ad)
+    and now >= ad.listed_at + ad.lifetime
+    and @slot(id) is :vacant
+}
+
 // The timer, which repeats whatever hasn't been answered.
 pub fn Front.retry(edit self, now: Moment, edit out: Outbox) {
-  claim every ad: AdId { is_offered((old self).slot(ad), @slot(ad), now) }
-  claim identical(@searches, old @searches) and out.events == old out.events
+  claim every ad: AdId {
+    is_offered((old self).slot(ad), @slot(ad), now) or @has_turned_away(old self, ad, now)
+  }
+
+  claim identical(@searches, old @searches)
+  claim every event in out.events {
+    (old out.events).has(event)
+      or (event is :turned_away(ad) and @has_turned_away(old self, ad, now))
+  }
+
   claim out.gained_only(old out, (to, sent) => @may_send(to, sent))
 
+  @turn_away_expired(now, edit out)
   for ad in @posts.keys() { @offer(ad, now, edit out) }
   for search, _ in @searches { @ask(search, edit out) }
   for ad in @backlogs.filter_map((ad, backlog) => if now >= backlog.retry_at { ad } else { none }) {
@@ -174,6 +199,32 @@ pub fn Front.retry(edit self, now: Moment, edit out: Outbox) {
       @backlogs[ad].send(@servers, now, edit out)
     }
   }
+}
+
+// An ad with an unanswered offer has to stay, because the shard may have taken it.
+pub fn Front.turn_away_expired(edit self, now: Moment, edit out: Outbox) {
+  claim every ad: AdId {
+    @slot(ad) == (old self).slot(ad) or @has_turned_away(old self, ad, now)
+  }
+
+  claim identical(@searches, old @searches) and out.messages == old out.messages
+  claim every event in out.events {
+    (old out.events).has(event)
+      or (event is :turned_away(ad) and @has_turned_away(old self, ad, now))
+  }
+
+  if @policy.disk is none { return }
+  for ad in @posts.keys() {
+    if @posts[ad].after(:expire, is_open: false, now) is not :expired { continue }
+    @posts.swap_remove(ad)
+    @hold_changes(ad)
+    out.note(:turned_away(ad))
+  }
+}
+
+fn Front.hold_changes(edit self, ad: AdId) {
+  edit held = @held_changes.get_or_insert(ad, [])
+  if @backlogs.swap_remove(ad) is some(backlog) { held.extend(backlog.changes) }
 }
 
 fn Front.offer(edit self, ad: AdId, now: Moment, edit out: Outbox) {

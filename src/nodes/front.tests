@@ -1,4 +1,8 @@
+import ./disk { Disk }
+import ./handoff { Signal }
 import ./ids { ShardId }
+import ./messages { Event }
+import ./plan { Plan }
 import ./samples { at, car, older }
 
 const policy = Policy { servers: 2, capacity: 10, threshold: 25, period_length: 96h }
@@ -35,4 +39,51 @@ test "changes go one at a time, and are tried for as long as the ad could be liv
   sale = Change { ad: 1, revision: 2, action: :sell }
   expect front.retried(110h) == [(1, :change(sale)), (2, :change(sale))]
   expect front.retried(111h).is_empty() and front.backlogs.is_empty()
+}
+
+const one_disk = Policy { ..policy, servers: 1, disk: Disk { megabytes: 1, reserve: 0 } }
+
+fn Front.events_at(edit self, time: Duration) -> List<Event> {
+  var out = Outbox {}
+  @retry(at(time), edit out)
+  out.events
+}
+
+fn Front.hear(edit self, transfer: Transfer, time: Duration) {
+  var out = Outbox {}
+  @receive(:transfer(transfer), at(time), edit out)
+}
+
+const refusal = Transfer { ad: 1, from: older, to: inbox, signal: :refused }
+
+test "a waiting ad is turned away when it expires, but only if there are disks" {
+  disk = each(one_disk.disk, none)
+  var front = Front(Policy { ..one_disk, disk }), out = Outbox {}
+  front.submit(:post(car(1)), at(0s), edit out)
+  front.hear(refusal, 1m)
+  expect front.events_at(100h - 1ms) == []
+  expect front.events_at(100h).has(:turned_away(1)) == (disk is not none)
+}
+
+test "an expired ad stays until its offer is answered, and is then turned away only if refused" {
+  var front = Front(one_disk), out = Outbox {}
+  front.submit(:post(car(1)), at(0s), edit out)
+  expect front.events_at(200h) == []
+
+  signal = each(Signal.refused, Signal.accepted)
+  front.hear(Transfer { ..refusal, signal }, 200h)
+  expect front.events_at(201h).has(:turned_away(1)) == (signal is :refused)
+}
+
+test "nothing is sent about an ad that was turned away, whatever its seller asks" {
+  var front = Front(one_disk), out = Outbox {}
+  front.submit(:post(car(1)), at(0s), edit out)
+  front.hear(refusal, 1m)
+  front.submit(:change(1, 100h, :renew), at(90h), edit out)
+  expect front.retried(100h) == []
+
+  out = Outbox {}
+  front.submit(:change(1, 100h, :sell), at(110h), edit out)
+  front.receive(:plan(Plan { period: 2, hosts: [1] }), at(110h), edit out)
+  expect out.messages == [] and front.retried(111h) == []
 }

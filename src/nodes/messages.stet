@@ -25,6 +25,7 @@ pub type Event =
   | period_opened(Opening)
   | stored(shard: ShardId, source: ShardId, ad: Ad)
   | arrived(shard: ShardId, ad: AdId)  // Its source has released it.
+  | turned_away(AdId)
   | changed(Change)
   | move_started(shard: ShardId, ad: AdId, reason: MoveReason)
   | move_refused(shard: ShardId, ad: AdId)

@@ -18,6 +18,7 @@ pub table Breach  | message: Str {
   posted_twice    | "it was posted twice"
   stray_post      | "it was posted unasked, or not as its seller wrote it"
   ignored         | "its seller's post or change didn't take effect, with nothing in the way"
+  turned_away     | "it was turned away, but wasn't an expired ad that was waiting to be posted"
   stored_late     | "it was stored in a shard that had been sealed or dropped"
   stale_move      | "a move brought back a sold or out-of-date copy"
   stray_change    | "a change took effect unasked, twice, out of order or after the ad had ended"
@@ -97,6 +98,7 @@ fn Audit.check_event(edit self, event: Event, now: Moment) {
       @restart_wait(ad, now)
       @shards[shard].moving.swap_remove(ad)
     }
+    :turned_away(ad) => @check_turned_away(ad, now)
     :changed(change) => @check_change(change, now)
     :move_started(shard, ad, reason) => @check_move(shard, ad, reason, now)
     :move_finished(shard, ad, _) => @finish_move(shard, ad)
@@ -205,6 +207,13 @@ fn Audit.check_stored(edit self, shard: ShardId, source: ShardId, ad: Ad, now: M
   record.taken += 1
   record.residents.add(ad.id)
   record.moving.add(ad.id)
+}
+
+// Its changes lapse with it, and if it's ever stored, that's a stray post.
+fn Audit.check_turned_away(edit self, id: AdId, now: Moment) {
+  @restart_wait(id, now)
+  post = @errands.swap_remove(id)?.post
+  if not (post is some(ad) and not is_current(ad, now)) { @flag(:turned_away, id, now) }
 }
 
 fn Audit.check_change(edit self, change: Change, now: Moment) {

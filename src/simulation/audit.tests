@@ -216,3 +216,15 @@ test "the audit catches a server that ignores a change, though other servers' co
   _ = audit.take_stock(cluster.now)
   expect audit.violations.map(violation => violation.breach) == [:ignored]
 }
+
+test "only an expired ad that's waiting may be turned away, and it may never be stored" {
+  waits = [(1h, asks_to_post), (2h, Happening.outage(older.host, at(100h)))]
+  turned_away = Happening.told(:turned_away(3))
+  expect breaches_by(200h, waits + [(100h, turned_away)]).is_empty()
+  expect breaches_by(200h, waits + [(100h - 1ms, turned_away)]) == [:turned_away]
+  expect breaches_by(200h, waits + [(100h, turned_away), (101h, turned_away)]) == [:turned_away]
+  expect breaches_by(200h, [(100h, :told(:turned_away(1)))]) == [:turned_away]
+
+  stored = Happening.told(:stored(older, inbox, car(3)))
+  expect breaches_by(200h, waits + [(100h, turned_away), (101h, stored)]) == [:stray_post]
+}

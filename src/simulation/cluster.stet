@@ -76,6 +76,14 @@ pub fn Cluster.run_for(edit self, duration: Duration) -> List<(Moment, Happening
   replace(edit @log, [])
 }
 
+// Ends the run. An ad that has expired since the last retry is no longer waiting either.
+pub fn Cluster.stop(edit self) -> List<(Moment, Happening)> {
+  var out = Outbox {}
+  @front.turn_away_expired(@now, edit out)
+  @dispatch(out)
+  replace(edit @log, [])
+}
+
 fn Cluster.perform(edit self, task: Task, edit out: Outbox) {
   match task {
     :outside(:command(command)) => {

@@ -48,6 +48,7 @@ pub data History {
   space: Space = Space {},
   days: List<Space> = [],  // as each one ended
   posting_waits: List<Duration> = [],
+  turned_away: Int = 0,
   edits: Int = 0,
   renewals: Int = 0,
   sales: Int = 0,
@@ -74,6 +75,7 @@ pub fn History.observe(edit self, event: Event, now: Moment) {
       @servers[shard.host].add_space(ad.kilobytes, now)
       if source == inbox { @posting_waits.push(now - ad.listed_at) }
     }
+    :turned_away(_) => @turned_away += 1
     :changed(change) => match change.action {
       :reprice(_) => @edits += 1
       :renew => @renewals += 1

@@ -23,12 +23,15 @@ pub fn Setup.run(self) -> Outcome {
   var workload = Workload(@demand, @policy.servers, random.stream(@seed, 0))
   var cluster = Cluster(@policy, @faults, random.stream(@seed, 1))
   var audit = Audit(@policy.threshold), history = History {}, ledger = Ledger()
-  for day in 0..@demand.days + @quiet_days {
+  days = @demand.days + @quiet_days
+  for day in 0..days {
     for (at, stimulus) in workload.day(day) { cluster.schedule(at, stimulus) }
 
     // An hour at a time, since a bad network's log of a whole day is large.
-    for _ in 0..24 {
-      for (at, happening) in cluster.run_for(1h) {
+    for hour in 0..24 {
+      var log = cluster.run_for(1h)
+      if day == days - 1 and hour == 23 { log.append(cluster.stop()) }
+      for (at, happening) in log {
         audit.observe(happening, at)
         ledger.observe(happening, at)
         if happening is :told(event) { history.observe(event, at) }

@@ -35,5 +35,5 @@ pub fn log_of(setup: Setup) -> List<(Moment, Happening)> {
     log.append(cluster.run_for(24h))
   }
 
-  log
+  log + cluster.stop()
 }
