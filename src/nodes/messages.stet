@@ -1,7 +1,7 @@
 // What nodes say to each other, and what they tell an observer. No node does any I/O itself.
 import ./ads { Ad, AdId, Change, Query }
 import ./handoff { Signal, Slot }
-import ./ids { NodeId, ShardId }
+import ./ids { NodeId, ShardId, inbox }
 import ./plan { Plan }
 import ./planner { Load, Opening }
 import ./search { Reply, Request }
@@ -9,7 +9,13 @@ import ./shard { MoveReason }
 
 pub type SearchId = Int
 
-pub data Transfer { ad: AdId, from: ShardId, to: ShardId, signal: Signal }
+pub data Transfer {
+  ad: AdId,
+  from: ShardId,
+  to: ShardId,
+  signal: Signal,
+  lacks_room: Bool = false,  // It's a refusal of a new ad, for that reason.
+}
 
 pub type Message =
   | transfer(Transfer)
@@ -40,20 +46,19 @@ pub data Outbox { messages: List<(NodeId, Message)> = [], events: List<Event> = 
 
 pub fn Outbox.send(edit self, to: NodeId, take message: Message) { @messages.push((to, message)) }
 
-fn Outbox.signal(edit self, ad: AdId, from: ShardId, to: ShardId, signal: Signal) {
-  @send(to.host, :transfer(Transfer { ad, from, to, signal }))
-}
+fn Outbox.signal(edit self, transfer: Transfer) { @send(transfer.to.host, :transfer(transfer)) }
 
 // Sends the slot's reply to a signal, if it has one.
-pub fn Outbox.reply(edit self, transfer: Transfer, slot: Slot) {
-  reply = slot.reply(transfer.from, transfer.signal) else return
-  @signal(transfer.ad, transfer.to, transfer.from, reply)
+pub fn Outbox.reply(edit self, heard: Transfer, slot: Slot, is_full: Bool = false) {
+  signal = slot.reply(heard.from, heard.signal) else return
+  lacks_room = is_full and signal is :refused and heard.from == inbox
+  @signal(Transfer { ad: heard.ad, from: heard.to, to: heard.from, signal, lacks_room })
 }
 
 // Sends the signal that the slot is waiting for an answer to, if there is one.
 pub fn Outbox.remind(edit self, shard: ShardId, ad: AdId, slot: Slot) {
   (peer, signal) = slot.reminder() else return
-  @signal(ad, shard, peer, signal)
+  @signal(Transfer { ad, from: shard, to: peer, signal })
 }
 
 // The messages that were added after it was `earlier` all pass the test.

@@ -250,7 +250,7 @@ fn Server.receive_transfer(edit self, transfer: Transfer, now: Moment, edit out:
   has_sealed = @open_shards.has(transfer.to) and not @store.shards[transfer.to].is_open()
   if has_sealed { @note_seal(transfer.to, edit out) }
   if has_sealed or @room() != had_room { @report_load(now, edit out) }
-  out.reply(transfer, @store.slot(transfer.to, transfer.ad))
+  out.reply(transfer, @store.slot(transfer.to, transfer.ad), @store.is_full_for(transfer.to))
 }
 
 fn Server.room(self) -> (Bool, Bool) { (@store.has_room(:new), @store.has_room(:moved)) }

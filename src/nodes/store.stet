@@ -44,6 +44,11 @@ pub fn Store.new(disk: Disk? = none) -> Store { Store { disk } }
 
 pub fn Store.has_room(self, arrival: Arrival) -> Bool { disk.has_room(@disk, arrival, @kilobytes) }
 
+// Whether lack of room, now or earlier, keeps new ads out of this shard.
+pub fn Store.is_full_for(self, id: ShardId) -> Bool {
+  not @has_room(:new) or (@shards.get(id) is some(shard) and shard.refuses_new)
+}
+
 pub fn Store.slot(self, id: ShardId, ad: AdId) -> Slot {
   if @shards.get(id) is some(shard) { shard.slot(ad) } else { :vacant }
 }

@@ -2,10 +2,12 @@
 // words and calls none of the nodes' rules, so that it doesn't share their mistakes. It learns what
 // sellers asked for from the cluster, and holds the servers' events to that.
 import /src/nodes/ads { Action, Ad, AdId, Change, Query }
+import /src/nodes/disk { Disk }
 import /src/nodes/ids { NodeId, ShardId, inbox }
 import /src/nodes/messages { Event, SearchId }
 import /src/nodes/shard { MoveReason }
 import ./cluster { Happening }
+import ./shortage { Shortage }
 
 // With nothing in its way, a seller's request needs at most an hourly report or plan, and then an
 // hourly retry.
@@ -20,6 +22,7 @@ pub table Breach  | message: Str {
   ignored         | "its seller's post or change didn't take effect, with nothing in the way"
   turned_away     | "it was turned away, but wasn't an expired ad that was waiting to be posted"
   stored_late     | "it was stored in a shard that had been sealed or dropped"
+  no_room         | "it was stored on a server that had no room for it"
   stale_move      | "a move brought back a sold or out-of-date copy"
   stray_change    | "a change took effect unasked, twice, out of order or after the ad had ended"
   dropped_live    | "its shard was dropped while it was live"
@@ -55,6 +58,7 @@ data Errand {
 
 pub type Audit {
   threshold: Int,
+  shortage: Shortage?,
   listings: Map<AdId, Ad> = Map(),    // the unsold ads, less some that have expired
   homes: Map<AdId, ShardId> = Map(),  // the shard that last took each ad
   shards: Map<ShardId, ShardRecord> = Map(),
@@ -62,10 +66,14 @@ pub type Audit {
   errands: Map<AdId, Errand> = Map(),
   down_until: Map<NodeId, Moment> = Map(),
   calm_since: Moment = Moment.epoch(),  // since when no server, plan or report has been held up
+  // When lack of room last excused the waiting posts, or none while no server has room.
+  short_until: Moment? = Moment.epoch(),
   pub readonly violations: List<Violation> = [],
 }
 
-pub fn Audit.new(threshold: Int) -> Audit { Audit { threshold } }
+pub fn Audit.new(threshold: Int, disk: Disk? = none) -> Audit {
+  Audit { threshold, shortage: disk.map(each => Shortage(each)) }
+}
 
 pub fn Audit.observe(edit self, happening: Happening, now: Moment) {
   match happening {
@@ -87,6 +95,18 @@ pub fn Audit.observe(edit self, happening: Happening, now: Moment) {
       @calm_since = max(@calm_since, until)
     }
   }
+
+  @watch_room(happening, now)
+}
+
+fn Audit.watch_room(edit self, happening: Happening, now: Moment) {
+  edit shortage = @shortage else return
+  if not shortage.observe(happening) { return }
+  until: Moment? = if shortage.is_total() { none } else { now }
+
+  // A new excuse doesn't cover a standstill that was already too long.
+  if @short_until is some(last) and now >= last + patience { @check_waits(now) }
+  @short_until = until
 }
 
 fn Audit.check_event(edit self, event: Event, now: Moment) {
@@ -154,7 +174,14 @@ fn Audit.clear_since(self, id: AdId) -> Moment {
 fn Audit.check_wait(edit self, id: AdId, now: Moment) {
   errand = @errands[id]
   if errand.is_flagged or now < errand.waiting_since + patience { return }
-  due = max(errand.waiting_since, @clear_since(id)) + patience
+  var since = max(errand.waiting_since, @clear_since(id))
+
+  // Once a post has expired it needs no room, since it can be turned away.
+  if errand.post is some(ad) {
+    since = max(since, min(@short_until else now, ad.listed_at + ad.lifetime))
+  }
+
+  due = since + patience
   if now < due { return }
   if errand.post is not none or @is_live(id, due) {
     @errands[id].is_flagged = true
@@ -201,6 +228,10 @@ fn Audit.check_stored(edit self, shard: ShardId, source: ShardId, ad: Ad, now: M
     @flag(:stale_move, ad.id, now)
   }
 
+  if @shortage is some(shortage) and not shortage.has_room(shard.host, is_new: source == inbox) {
+    @flag(:no_room, ad.id, now)
+  }
+
   if @shards[shard].is_sealed { @flag(:stored_late, ad.id, now) }
   @homes[ad.id] = shard
   edit record = @shards[shard]
@@ -213,7 +244,9 @@ fn Audit.check_stored(edit self, shard: ShardId, source: ShardId, ad: Ad, now: M
 fn Audit.check_turned_away(edit self, id: AdId, now: Moment) {
   @restart_wait(id, now)
   post = @errands.swap_remove(id)?.post
-  if not (post is some(ad) and not is_current(ad, now)) { @flag(:turned_away, id, now) }
+  if @shortage is none or post is none or (post is some(ad) and is_current(ad, now)) {
+    @flag(:turned_away, id, now)
+  }
 }
 
 fn Audit.check_change(edit self, change: Change, now: Moment) {

@@ -1,5 +1,6 @@
 // The other tests trust the audit's silence, so these show that it notices each kind of breach.
 import random
+import /src/nodes/ads { AdSize }
 import /src/nodes/planner { Policy }
 import /src/nodes/samples { any_car, at, car, newer, older, sale }
 import ./cluster { Cluster }
@@ -23,8 +24,8 @@ fn Audit.observe_as_asked(edit self, event: Event, now: Moment) {
 }
 
 // Ads 1 and 2 have been posted to the older shard.
-fn two_ads(threshold: Int) -> Audit {
-  var audit = Audit(threshold)
+fn two_ads(threshold: Int, disk: Disk? = none) -> Audit {
+  var audit = Audit(threshold, disk)
   for shard in [older, newer] { audit.observe(:told(:shard_opened(shard)), at(0s)) }
   for id in [1, 2] {
     audit.observe_as_asked(:stored(older, inbox, car(id)), at(0s))
@@ -41,8 +42,8 @@ fn breaches(events: [Event], threshold: Int = 50, time: Duration = 1h) -> List<B
 }
 
 // Each happening comes at its own time, and the audit takes stock at the end.
-fn breaches_by(end: Duration, log: [(Duration, Happening)]) -> List<Breach> {
-  var audit = two_ads(100)
+fn breaches_by(end: Duration, log: [(Duration, Happening)], disk: Disk? = none) -> List<Breach> {
+  var audit = two_ads(100, disk)
   for (time, happening) in log { audit.observe(happening, at(time)) }
   _ = audit.take_stock(at(end))
   audit.violations.map(violation => violation.breach)
@@ -217,14 +218,90 @@ test "the audit catches a server that ignores a change, though other servers' co
   expect audit.violations.map(violation => violation.breach) == [:ignored]
 }
 
+const roomy = Disk { megabytes: 100, reserve: 10 }
+
 test "only an expired ad that's waiting may be turned away, and it may never be stored" {
   waits = [(1h, asks_to_post), (2h, Happening.outage(older.host, at(100h)))]
   turned_away = Happening.told(:turned_away(3))
-  expect breaches_by(200h, waits + [(100h, turned_away)]).is_empty()
-  expect breaches_by(200h, waits + [(100h - 1ms, turned_away)]) == [:turned_away]
-  expect breaches_by(200h, waits + [(100h, turned_away), (101h, turned_away)]) == [:turned_away]
-  expect breaches_by(200h, [(100h, :told(:turned_away(1)))]) == [:turned_away]
+  expect breaches_by(200h, waits + [(100h, turned_away)], roomy).is_empty()
+  expect breaches_by(200h, waits + [(100h - 1ms, turned_away)], roomy) == [:turned_away]
+  expect breaches_by(200h, waits + [(100h, turned_away), (101h, turned_away)], roomy)
+    == [:turned_away]
+  expect breaches_by(200h, [(100h, :told(:turned_away(1)))], roomy) == [:turned_away]
+  expect breaches_by(200h, waits + [(100h, turned_away)]) == [:turned_away]
 
   stored = Happening.told(:stored(older, inbox, car(3)))
-  expect breaches_by(200h, waits + [(100h, turned_away), (101h, stored)]) == [:stray_post]
+  expect breaches_by(200h, waits + [(100h, turned_away), (101h, stored)], roomy) == [:stray_post]
+}
+
+// 1,100 kB are outside the reserve, so ads 1 and 2 fill the older shard's server.
+const tight = Disk { megabytes: 2, reserve: 45 }
+
+fn posting(
+  time: Duration,
+  shard: ShardId,
+  id: AdId,
+  kilobytes: AdSize,
+) -> List<(Duration, Happening)> {
+  ad = Ad { ..car(id), kilobytes }
+  [
+    (time, :asked(:post(ad))),
+    (time, :told(:stored(shard, inbox, ad))),
+    (time, :told(:arrived(shard, id))),
+  ]
+}
+
+test "a server may take a new ad only with 1 MB free outside its reserve" {
+  expect breaches_by(1h, posting(0s, newer, 4, 100) + posting(0s, newer, 5, 999), tight).is_empty()
+  expect breaches_by(1h, posting(0s, newer, 4, 101) + posting(0s, newer, 5, 1), tight) == [:no_room]
+}
+
+test "a moved ad may use the reserve, but needs 1 MB free too" {
+  move = [seal, Event.changed(sale(2)), gather, copied]
+  last = each(900, 901)
+  var audit = two_ads(100, tight)
+  for (_, happening) in posting(0s, newer, 4, 100) + posting(0s, newer, 5, u16(last)) {
+    audit.observe(happening, at(0s))
+  }
+
+  for event in move { audit.observe_as_asked(event, at(1h)) }
+  expect audit.violations.any(violation => violation.breach is :no_room) == (last == 901)
+}
+
+// Both servers are full, and ad 3 is waiting.
+fn no_room() -> List<(Duration, Happening)> { posting(0s, newer, 4, 500) + [(1h, asks_to_post)] }
+
+const frees_room: List<(Duration, Happening)> = [
+  (50h, :asked(:change(4, 100h, :sell))),
+  (50h, :told(:changed(sale(4)))),
+  (50h, :told(:shard_dropped(newer, 500))),
+]
+
+test "while no server has room a post may wait, but only until it can be turned away" {
+  expect breaches_by(103h - 1ms, no_room(), tight).is_empty()
+  expect breaches_by(103h, no_room(), tight) == [:ignored]
+}
+
+test "once a server has room, posting mustn't stand still for three hours" {
+  expect breaches_by(53h - 1ms, no_room() + frees_room, tight).is_empty()
+  expect breaches_by(53h, no_room() + frees_room, tight) == [:ignored]
+}
+
+test "while one server is full, a post may wait as long as others get in or are held up" {
+  others = each([posting(3h, newer, 4, 1), [(2h, :asked(:post(car(4)))), (3h, :held_up(4))]])
+  waits = [(1h, asks_to_post)] + others
+  expect breaches_by(6h - 1ms, waits, tight).is_empty()
+  expect breaches_by(6h, waits, tight).has(:ignored)
+
+  // With no server full, that's no excuse.
+  expect breaches_by(4h, waits, roomy) == [:ignored]
+}
+
+test "a standstill is noticed, though posting resumes or the room runs out afterward" {
+  expect breaches_by(5h, [(1h, asks_to_post)] + posting(4h, newer, 4, each(1, 500)), tight)
+    == [:ignored]
+}
+
+test "lack of room never excuses a change" {
+  expect breaches_by(4h, no_room() + [(1h, asks_to_sell)], tight) == [:ignored]
 }

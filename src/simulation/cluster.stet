@@ -125,10 +125,11 @@ fn Cluster.dispatch(edit self, take out: Outbox) {
   }
 }
 
-// What this message gives a seller to wait for, if anything.
+// What this message gives a seller to wait for, if anything. The audit judges lack of room itself.
 fn setback(to: NodeId, message: Message, is_prompt: Bool) -> Happening? {
   match message {
-    :transfer(transfer) if transfer.signal is :refused => :held_up(transfer.ad)
+    :transfer(transfer) if transfer.signal is :refused and not transfer.lacks_room =>
+      :held_up(transfer.ad)
     _ if is_prompt => none
     :transfer(transfer) => :held_up(transfer.ad)
     :change(change) => :change_held_up(change.ad, to)
