@@ -1,6 +1,7 @@
 // The command, which runs one simulation and prints its report.
 import cli
 import io
+import ./nodes/disk { Disk, Megabytes }
 import ./nodes/planner { Policy, ServerCount }
 import ./nodes/shard { Percent }
 import ./report
@@ -21,6 +22,8 @@ data Options {
   quiet_days: Count = 0,      // further days with no sellers
   servers: ServerCount = 5,   // servers that host shards
   capacity: Positive = 2000,  // ads that a shard can take
+  disk: Megabytes?,           // MB on each server, with no limit by default
+  reserve: Percent = 10,      // % of each disk that's kept for moves
   period: Positive = 7,       // days that a set of shards should last
   threshold: Percent = 25,    // empty a shard when under N% of its ads are live
   ads: Count = 400,           // new ads a day
@@ -50,6 +53,7 @@ fn Options.setup(self) -> Setup {
       capacity: @capacity,
       threshold: @threshold,
       period_length: 24h * @period,
+      disk: @disk.map(megabytes => Disk { megabytes, reserve: @reserve }),
     },
     demand: Demand {
       days: @days,

@@ -36,6 +36,22 @@ test "a number out of range is refused" with scenarios {
   })
 }
 
+test "a disk is 1 to 1,000,000 MB, and its reserve 0 to 100%" with scenarios {
+  with_tool(() => {
+    for size in [0, 1_000_001] {
+      expect run_command("--disk {size}") == CommandResult {
+        exit_code: 2,
+        stderr: "classifieds: --disk must be 1 to 1000000 (see --help)\n",
+      }
+    }
+
+    expect run_command("--disk 100 --reserve 101") == CommandResult {
+      exit_code: 2,
+      stderr: "classifieds: --reserve must be 0 to 100 (see --help)\n",
+    }
+  })
+}
+
 test "more than 1,000 servers are refused, and the help says so" with scenarios {
   with_tool(() => {
     for arguments in ["--servers 1001 --days 1", "--servers 100000 --days 1 --ads 0 --searches 0"] {
@@ -70,6 +86,8 @@ test "each option sets what it names" {
     repeated: 17,
     late: 18,
     late_hours: 19,
+    disk: 20,
+    reserve: 21,
     list_searches: false,
     list_servers: false,
   }
@@ -77,7 +95,13 @@ test "each option sets what it names" {
   expect options.setup() == Setup {
     seed: 1,
     quiet_days: 3,
-    policy: Policy { servers: 4, capacity: 5, threshold: 7, period_length: 144h },
+    policy: Policy {
+      servers: 4,
+      capacity: 5,
+      threshold: 7,
+      period_length: 144h,
+      disk: Disk { megabytes: 20, reserve: 21 },
+    },
     demand: Demand {
       days: 2,
       ads_per_day: 8,
@@ -95,7 +119,8 @@ test "each option sets what it names" {
 
 // No option makes the nodes break a rule, so this tells the audit of a sale that nobody asked for.
 fn main_with_stray_sale() -> u8 {
-  var outcome = Options { days: 1, ads: 3, list_searches: false, list_servers: false }.setup().run()
+  var outcome =
+    Options { days: 1, ads: 3, disk: none, list_searches: false, list_servers: false }.setup().run()
   outcome.audit.observe(:told(:changed(sale(2))), outcome.cluster.now)
   publish(outcome, list_searches: false, list_servers: false)
 }

@@ -13,7 +13,7 @@ pub fn render(outcome: Outcome, list_searches: Bool, list_servers: Bool) -> Text
   history = outcome.history
   var sections: List<Text> = [periods(history), shards(history), timeline(history)]
   if list_searches { sections.push(searches(history)) }
-  if list_servers { sections.push(servers(history)) }
+  if list_servers { sections.push(servers(history, outcome.cluster.now)) }
   sections.push(totals(outcome))
   sections.push(verdict(outcome.audit.violations))
   sections.join("\n")
@@ -106,7 +106,7 @@ fn searches(history: History) -> Text {
   section("Each search", rows)
 }
 
-fn servers(history: History) -> Text {
+fn servers(history: History, end: Moment) -> Text {
   var rows: Rows = [["server", "shards", "ads", "stored MB", "peak MB", "peak day", "days full"]]
   for id in history.servers.keys().sorted() {
     life = history.servers[id]
@@ -117,7 +117,7 @@ fn servers(history: History) -> Text {
       megabytes(life.stored),
       megabytes(life.peak),
       day(life.peak_at),
-      days(0s),
+      days(life.time_full(history.disk, end)),
     ])
   }
 
@@ -131,12 +131,12 @@ fn totals(outcome: Outcome) -> Text {
   search_waits = history.searches.filter_map((_, log) => log.answer?.took)
   traffic = outcome.cluster.network.traffic
   posted = history.posting_waits.size
-  rows: Rows = [
+  var rows: Rows = [
     [
       "ads",
       tally([
         (posted, "posted"),
-        (outcome.submitted_ads - posted, "waiting"),
+        (outcome.submitted_ads - posted - history.turned_away, "waiting"),
         (history.space.live_ads, "live"),
       ]),
     ],
@@ -179,6 +179,10 @@ fn totals(outcome: Outcome) -> Text {
     ],
     ["crashes", outcome.cluster.crashes.with_commas()],
   ]
+
+  if history.disk is not none {
+    rows.insert(1, ["turned away", tally([(history.turned_away, "ads")])])
+  }
 
   "Totals\n" + unicode.format_table(rows, [:left, :left])
 }

@@ -1,6 +1,8 @@
 import /src/nodes/ads { Ad, AdId }
+import /src/nodes/disk { Disk }
 import /src/nodes/ids { NodeId, ShardId, inbox }
 import /src/nodes/messages { Event }
+import /src/nodes/planner { Policy }
 import ./simulation/cluster { Happening }
 import ./simulation/network { Traffic }
 import ./simulation/run { Setup }
@@ -19,7 +21,7 @@ expect by_kind(List.filled(1000, Action.sell) + [:renew]) == "0 edits, 1 renewal
 
 // The rest works each figure out again from a run's raw log, without its history or its audit.
 
-data Recount { log: List<(Moment, Happening)>, events: List<(Moment, Event)> }
+data Recount { disk: Disk?, log: List<(Moment, Happening)>, events: List<(Moment, Event)> }
 
 fn Recount.new(setup: Setup) -> Recount {
   log = log_of(setup)
@@ -29,7 +31,7 @@ fn Recount.new(setup: Setup) -> Recount {
     none
   })
 
-  Recount { log, events }
+  Recount { disk: setup.policy.disk, log, events }
 }
 
 fn Recount.count(self, is_wanted: fn(Event) -> Bool) -> Int {
@@ -124,12 +126,25 @@ fn Recount.levels(self, server: NodeId) -> List<(Moment, Int)> {
   levels
 }
 
-fn Recount.server_row(self, server: NodeId) -> Text {
+fn Recount.time_full(self, server: NodeId, end: Moment) -> Duration {
+  disk = @disk else return 0s
+  levels = @levels(server)
+  var total = 0s
+  for index, (from, level) in levels {
+    until = levels.get(index + 1)?.0 else end
+    if 100 * (level + 1000) > 1000 * disk.megabytes * (100 - disk.reserve) { total += until - from }
+  }
+
+  total
+}
+
+fn Recount.server_row(self, server: NodeId, end: Moment) -> Text {
   shards = @shard_ids().count(id => id.host == server)
   ads = @count(event => event is :stored(shard, _, _) and shard.host == server)
   levels = @levels(server)
   (peak_at, peak) = levels.sorted_by(((at, level)) => (-level, at))[0]
-  "{server} {shards} {ads} {megabytes(levels[levels.size - 1].1)} {megabytes(peak)} {day(peak_at)} 0.0"
+  "{server} {shards} {ads} {megabytes(levels[levels.size - 1].1)} {megabytes(peak)} {day(peak_at)}"
+    + " {days(@time_full(server, end))}"
 }
 
 data Asked { at: Moment, words: Text, shown: Int? = none, took: Duration? = none }
@@ -206,7 +221,13 @@ fn Recount.total_rows(self, end: Moment, traffic: Traffic) -> List<Text> {
     if event is :stored(_, source, ad) and source == inbox { at - ad.listed_at } else { none }
   })
 
-  waiting = @log.count(entry => entry.1 is :asked(:post(_))) - posting_waits.size
+  turned_away = @count(event => event is :turned_away(_))
+  waiting = @log.count(
+    entry => entry.1 is :asked(:post(ad))
+      and @count(event => {
+        (event is :stored(_, _, stored) and stored.id == ad.id) or event == :turned_away(ad.id)
+      }) == 0
+  )
   actions =
     @events.filter_map(entry => if entry.1 is :changed(change) { change.action } else { none })
   reasons =
@@ -214,7 +235,7 @@ fn Recount.total_rows(self, end: Moment, traffic: Traffic) -> List<Text> {
   search_waits = @searches().filter_map(search => search.took)
   lifetimes = @shard_ids().filter_map(id => @lifetime(id))
   written = @sizes(end, _ => true).sum()
-  [
+  var rows: List<Text> = [
     "ads {posting_waits.size} posted, {waiting} waiting, {@live_ads(end).size} live",
     "posting time {spread(posting_waits, wait)}",
     "changes {actions.count(action => action is :reprice(_))} edited,"
@@ -233,6 +254,8 @@ fn Recount.total_rows(self, end: Moment, traffic: Traffic) -> List<Text> {
       + " {traffic.repeated.with_commas()} repeated, {traffic.late.with_commas()} late",
     "crashes {@log.count(entry => entry.1 is :outage(_, _))}",
   ]
+  if @disk is not none { rows.insert(1, "turned away {turned_away} ads") }
+  rows
 }
 
 // A section's lines, less its headings, with one space between words.
@@ -256,6 +279,7 @@ test "every figure in the report is what the run's own log adds up to" {
   setup = Setup {
     ..stormy,
     seed: each(0..3),
+    policy: Policy { ..stormy.policy, disk: each(none, some(Disk { megabytes: 12, reserve: 20 })) },
     demand: Demand { ..stormy.demand, searches_per_day: 12 },
     quiet_days,
   }
@@ -270,7 +294,7 @@ test "every figure in the report is what the run's own log adds up to" {
   expect rows_of(report, "Searches and space")
     == List.filled_by(row_ends.size - 1, at => recount.timeline_row(row_ends[at], row_ends[at + 1]))
   expect rows_of(report, "Each search") == recount.searches().map(search => search.row())
-  expect rows_of(report, "Each server") == [1, 2, 3].map(server => recount.server_row(server))
+  expect rows_of(report, "Each server") == [1, 2, 3].map(server => recount.server_row(server, end))
   expect rows_of(report, "Totals", headings: 1)
     == recount.total_rows(end, outcome.cluster.network.traffic)
 }

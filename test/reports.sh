@@ -20,6 +20,16 @@ check dead --lost 100 --days 3 --ads 20 --ad-days 2 --servers 2
 check half-lost --lost 50 --days 20 --ads 100 --ad-days 5
 
 check each-server --list-servers
+check roomy-disks --days 20 --ads 100 --ad-days 5 --capacity 300 --servers 3 --disk 5000 \
+  --list-servers
+check nearly-full --lost 0 --late 0 --repeated 0 --crashes 0 --days 6 --ads 50 --ad-days 2 \
+  --servers 1 --disk 254 --reserve 0 --list-servers
+check reserve-alone --lost 0 --late 0 --repeated 0 --crashes 0 --days 4 --quiet-days 12 --ads 30 \
+  --ad-days 2 --period 2 --servers 2 --searches 1 --list-searches --reserve 100 --list-servers
+check dead-with-disks --lost 100 --days 3 --ads 20 --ad-days 1 --servers 2 --edits 0 --sales 0 \
+  --renewals 0 --disk 100 --list-servers
+check large-reserve --lost 0 --late 0 --repeated 0 --crashes 0 --days 6 --ads 50 --ad-days 2 \
+  --servers 2 --disk 1000 --reserve 80
 
 "$PROGRAM" --lost 90 > report
 grep -qx 'lapsed        201 edits, 689 renewals, 921 sales' report

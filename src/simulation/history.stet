@@ -1,5 +1,6 @@
 // Adds a run's events up into what the report needs.
 import /src/nodes/ads { Ad, Query }
+import /src/nodes/disk { Disk, has_room }
 import /src/nodes/ids { NodeId, ShardId, inbox }
 import /src/nodes/messages { Event, SearchId }
 import /src/nodes/planner { Opening }
@@ -24,9 +25,17 @@ pub data ServerLife {
   stored: Int = 0,
   peak: Int = 0,
   peak_at: Moment,
+  resized_at: Moment,
+  was_full_for: Duration = 0s,  // up to `resized_at`
 }
 
-fn ServerLife.add_space(edit self, kilobytes: Int, now: Moment) {
+pub fn ServerLife.time_full(self, disk: Disk?, now: Moment) -> Duration {
+  if has_room(disk, :new, @stored) { @was_full_for } else { @was_full_for + (now - @resized_at) }
+}
+
+fn ServerLife.add_space(edit self, kilobytes: Int, disk: Disk?, now: Moment) {
+  @was_full_for = @time_full(disk, now)
+  @resized_at = now
   @stored += kilobytes
   if @stored > @peak {
     @peak = @stored
@@ -41,6 +50,7 @@ pub data SearchLog { started_at: Moment, query: Query, answer: Answer? = none }
 pub data Space { live_ads: Int = 0, live: Int = 0, written: Int = 0, reclaimed: Int = 0 }
 
 pub data History {
+  disk: Disk?,
   periods: List<(Moment, Opening)> = [],
   shards: Map<ShardId, ShardLife> = Map(),
   servers: Map<NodeId, ServerLife> = Map(),
@@ -59,20 +69,20 @@ pub fn History.observe(edit self, event: Event, now: Moment) {
     :period_opened(opening) => @periods.push((now, opening))
     :shard_opened(shard) => {
       @shards[shard] = ShardLife { opened_at: now }
-      @servers.get_or_insert(shard.host, ServerLife { peak_at: now }).shards += 1
+      @servers.get_or_insert(shard.host, ServerLife { peak_at: now, resized_at: now }).shards += 1
     }
     :shard_sealed(shard) => @shards[shard].sealed_at = now
     :shard_dropped(shard, kilobytes) => {
       @shards[shard].dropped_at = now
       @shards[shard].reclaimed_kilobytes = kilobytes
       @space.reclaimed += kilobytes
-      @servers[shard.host].add_space(-kilobytes, now)
+      @servers[shard.host].add_space(-kilobytes, @disk, now)
     }
     :stored(shard, source, ad) => {
       @shards[shard].taken += 1
       @space.written += ad.kilobytes
       @servers[shard.host].taken += 1
-      @servers[shard.host].add_space(ad.kilobytes, now)
+      @servers[shard.host].add_space(ad.kilobytes, @disk, now)
       if source == inbox { @posting_waits.push(now - ad.listed_at) }
     }
     :turned_away(_) => @turned_away += 1

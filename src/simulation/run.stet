@@ -22,7 +22,9 @@ pub fn Setup.run(self) -> Outcome {
   // With separate streams, a change of threshold or network faults meets the same sellers.
   var workload = Workload(@demand, @policy.servers, random.stream(@seed, 0))
   var cluster = Cluster(@policy, @faults, random.stream(@seed, 1))
-  var audit = Audit(@policy.threshold, @policy.disk), history = History {}, ledger = Ledger()
+  var audit = Audit(@policy.threshold, @policy.disk)
+  var history = History { disk: @policy.disk }
+  var ledger = Ledger()
   days = @demand.days + @quiet_days
   for day in 0..days {
     for (at, stimulus) in workload.day(day) { cluster.schedule(at, stimulus) }
