@@ -8,6 +8,7 @@ import ./messages { Message, Outbox, SearchId, Transfer }
 import ./plan { Router }
 import ./planner { Policy }
 import ./search { Reply, Search }
+import ./waitlist { Waitlist }
 
 const max_retry_gap = 1h
 
@@ -21,6 +22,8 @@ pub type Front {
   servers: List<NodeId>,
   router: Router = Router(),
   posts: Map<AdId, Slot> = Map(),  // the inbox
+  active: Set<AdId> = Set(),  // Each post is in one of these two. Only the active ones are offered.
+  waitlist: Waitlist = Waitlist(),
   backlogs: Map<AdId, Backlog> = Map(),
   held_changes: Map<AdId, List<Change>> = Map(),  // not sent, since no server has these ads
   searches: Map<SearchId, Search> = Map(),
@@ -88,7 +91,12 @@ pub fn Front.submit(edit self, command: Command, now: Moment, edit out: Outbox) 
   match command {
     :post(ad) => {
       @posts[ad.id] = :live(ad)
-      @offer(ad.id, now, edit out)
+      if @waitlist.is_empty() {
+        @active.add(ad.id)
+        @offer(ad.id, now, edit out)
+      } else {
+        @wait_for_room(ad)
+      }
     }
     :change(ad, lifetime, action) => {
       @last_revision += 1
@@ -189,7 +197,8 @@ pub fn Front.retry(edit self, now: Moment, edit out: Outbox) {
   claim out.gained_only(old out, (to, sent) => @may_send(to, sent))
 
   @turn_away_expired(now, edit out)
-  for ad in @posts.keys() { @offer(ad, now, edit out) }
+  @take_from_waitlist()
+  for ad in @active.keys() { @offer(ad, now, edit out) }
   for search, _ in @searches { @ask(search, edit out) }
   for ad in @backlogs.filter_map((ad, backlog) => if now >= backlog.retry_at { ad } else { none }) {
     // Nobody answers for an ad that's gone, and after a whole lifetime this one must be.
@@ -214,11 +223,35 @@ pub fn Front.turn_away_expired(edit self, now: Moment, edit out: Outbox) {
   }
 
   if @policy.disk is none { return }
-  for ad in @posts.keys() {
+  while @waitlist.pop_expired(now) is some(ad) { @active.add(ad) }
+  for ad in @active.keys() {
     if @posts[ad].after(:expire, is_open: false, now) is not :expired { continue }
     @posts.swap_remove(ad)
+    @active.swap_remove(ad)
     @hold_changes(ad)
     out.note(:turned_away(ad))
+  }
+}
+
+fn Front.wait_for_room(edit self, ad: Ad) {
+  @active.swap_remove(ad.id)
+  @waitlist.add(ad)
+  @hold_changes(ad.id)
+}
+
+// Offering more ads at once than the open shards could take would only bring more refusals.
+fn Front.take_from_waitlist(edit self) {
+  while @active.size < @policy.capacity * @router.open_count()
+      and @waitlist.pop_oldest() is some(ad) {
+    @active.add(ad)
+  }
+}
+
+// Its changes go out with the next retry.
+fn Front.finish_post(edit self, ad: Ad, now: Moment) {
+  @active.swap_remove(ad.id)
+  if @held_changes.swap_remove(ad.id) is some(changes) and not changes.is_empty() {
+    @backlogs[ad.id] = Backlog { changes, lifetime: ad.lifetime, first_sent_at: now, retry_at: now }
   }
 }
 
@@ -240,9 +273,18 @@ fn Front.receive_transfer(edit self, transfer: Transfer, now: Moment, edit out: 
   require transfer.to == inbox
 
   if transfer.signal is :refused { @router.avoid(transfer.from) }
-  after = @slot(transfer.ad).after(:signal(transfer.from, transfer.signal), is_open: false, now)
+  before = @slot(transfer.ad)
+  after = before.after(:signal(transfer.from, transfer.signal), is_open: false, now)
   if after.holds_ad() { @posts[transfer.ad] = after } else { @posts.swap_remove(transfer.ad) }
   out.reply(transfer, after)
+
+  // While any ad is waiting for room, one that's refused for any reason takes its turn too.
+  match (before, after) {
+    (:leaving(ad, _), :moved) => @finish_post(ad, now)
+    (:leaving(ad, _), :live(_)) if transfer.lacks_room or not @waitlist.is_empty() =>
+      @wait_for_room(ad)
+    else => {}
+  }
 }
 
 fn Front.advance(edit self, ad: AdId, now: Moment, edit out: Outbox) {

@@ -87,3 +87,51 @@ test "nothing is sent about an ad that was turned away, whatever its seller asks
   front.receive(:plan(Plan { period: 2, hosts: [1] }), at(110h), edit out)
   expect out.messages == [] and front.retried(111h) == []
 }
+
+const next_shard = ShardId { period: 2, number: 1, host: 1 }
+
+fn offered(messages: [(NodeId, Message)]) -> List<AdId> {
+  messages.filter_map(sent => if sent.1 is :transfer(transfer) { transfer.ad } else { none })
+}
+
+// Ad 1 was refused for lack of room, and ads 4, 3 and 2 came after it. Its seller has sold it.
+fn with_four_waiting() -> Front {
+  var front = Front(Policy { ..one_disk, capacity: 2 }), out = Outbox {}
+  front.submit(:post(car(1)), at(0s), edit out)
+  front.submit(:change(1, 100h, :renew), at(0s), edit out)
+  front.hear(Transfer { ..refusal, lacks_room: true }, 1s)
+  for id in [4, 3, 2] {
+    front.submit(:post(Ad { ..car(id), listed_at: at(5h - 1h * id) }), at(5h - 1h * id), edit out)
+  }
+
+  front.submit(:change(1, 100h, :sell), at(3h), edit out)
+  expect front.retried(4h) == []
+
+  front.receive(:plan(Plan { period: 2, hosts: [1] }), at(5h), edit out)
+  front
+}
+
+test "ads that wait for room are offered oldest first, and no more at once than could be taken" {
+  var front = with_four_waiting()
+  expect offered(front.retried(5h)) == [1, 4] and offered(front.retried(6h)) == [1, 4]
+
+  front.hear(Transfer { ad: 4, from: next_shard, to: inbox, signal: :accepted }, 6h)
+  expect offered(front.retried(7h)) == [1, 3]
+}
+
+test "a waiting ad's changes are sent once it's posted, in order" {
+  var front = with_four_waiting(), out = Outbox {}
+  expect front.retried(5h).all(sent => sent.1 is :transfer(_))
+
+  front.hear(Transfer { ad: 1, from: next_shard, to: inbox, signal: :accepted }, 5h)
+  renewal = Change { ad: 1, revision: 1, action: :renew }
+  expect front.retried(5h + 1m).has((1, :change(renewal)))
+  front.receive(:confirmed(renewal), at(5h + 1m), edit out)
+  expect out.messages == [(1, :change(Change { ad: 1, revision: 2, action: :sell }))]
+}
+
+test "an ad that expires on the waitlist is turned away, even if there's room by then" {
+  var front = with_four_waiting()
+  expect front.events_at(101h) == [:turned_away(1), :turned_away(4)]
+  expect offered(front.retried(101h + 1m)) == [3, 2]
+}

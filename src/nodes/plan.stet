@@ -31,6 +31,8 @@ pub fn Router.learn_shuffled(edit self, plan: Plan, server: NodeId, now: Moment)
 
 pub fn Router.avoid(edit self, closed: ShardId) { @open.retain(shard => shard != closed) }
 
+pub fn Router.open_count(self) -> Int { @open.size }
+
 // Takes the open shards in turn. Returns none if the ad has to wait for another period.
 pub fn Router.next_target(edit self, source: ShardId) -> ShardId? {
   // Ads only move forward, because a shard can't take the same ad twice.
