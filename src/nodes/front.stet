@@ -225,7 +225,7 @@ pub fn Front.turn_away_expired(edit self, now: Moment, edit out: Outbox) {
   if @policy.disk is none { return }
   while @waitlist.pop_expired(now) is some(ad) { @active.add(ad) }
   for ad in @active.keys() {
-    if @posts[ad].after(:expire, is_open: false, now) is not :expired { continue }
+    if not (@posts[ad] is :live(waiting) and waiting.is_expired(now)) { continue }
     @posts.swap_remove(ad)
     @active.swap_remove(ad)
     @hold_changes(ad)

@@ -24,6 +24,7 @@ pub type Shard {
   claim every id, slot in @slots {
     if slot.ad() is some(ad) { ad.id == id }
   }
+  claim @kilobytes >= 0
   claim @slots.size < @capacity or (@slots.size == @capacity and @sealed_at is not none)
 
 pub fn Shard.new(capacity: Capacity, threshold: Percent) -> Shard { Shard { capacity, threshold } }

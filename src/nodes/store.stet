@@ -99,7 +99,12 @@ pub fn Store.begin_period(
   require period > @period and hosted.all(id => id.period == period)
 
   @period = period
-  for id in hosted { @shards[id] = Shard(capacity, threshold) }
+  for id in hosted {
+    invariant @kilobytes == @shards.values().sum(shard => shard.kilobytes)
+    invariant every other, shard in @shards { other.period < period or shard.kilobytes == 0 }
+
+    @shards[id] = Shard(capacity, threshold)
+  }
 }
 
 pub fn Store.seal(edit self, id: ShardId, now: Moment) { @shards[id].seal(now) }
