@@ -1,0 +1,12 @@
+#!/bin/sh
+# The two seasons that the owner sized: disks that just do, and disks that are far too small.
+set -eu
+
+"$PROGRAM" --disk 4600 > report
+grep -qx 'turned away   0 ads' report
+
+timeout 60 "$PROGRAM" --disk 500 --quiet-days 100 > report
+grep -q '^ads  *[0-9,]* posted, 0 waiting, 0 live$' report
+grep -q '^turned away   [1-9][0-9],[0-9]* ads$' report
+grep -q '^space  *\([0-9,]*\) MB reclaimed of \1 MB written$' report
+grep -q '^Audit: every search, move and drop kept the rules.$' report
