@@ -95,8 +95,11 @@ pub fn Planner.hear(edit self, load: Load, now: Moment) -> Opening? {
   // Just after a crash every other server looks silent, so they're judged as they were before it.
   if now - listening_since >= report_interval { @informed_at = now }
 
-  loads = @loads.values()
-  filled = loads.filter(each => each.period == @plan.period).sum(each => each.filled)
+  var filled = 0
+  for _, each in @loads {
+    if each.period == @plan.period { filled += each.filled }
+  }
+
   age = now - @opened_at
   cause = try @cause_to_open(filled, age, now - listening_since)
 
@@ -104,7 +107,7 @@ pub fn Planner.hear(edit self, load: Load, now: Moment) -> Opening? {
   expected = filled * (@policy.period_length / 1m) / minutes
   count = shard_count(expected, @policy.capacity, @plan.hosts.size)
   ads_per_day = filled * (24h / 1m) / minutes
-  reachable = loads.filter(each => @is_reachable(each))
+  reachable = @loads.values().filter(each => @is_reachable(each))
   @plan = Plan { period: @plan.period + 1, hosts: @policy.place(reachable, count, ads_per_day) }
   @opened_at = now
   Opening { plan: @plan, cause, ads_per_day }
