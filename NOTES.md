@@ -1,7 +1,13 @@
 # Notes
 
 ## Open questions about the spec
-None.
+- **Should renewed ads be able to use up the reserve?** They can, since any moved ad may use it. But
+  a renewal's move seldom frees a shard, so on small disks they leave no room to gather survivors,
+  and nothing is freed until a shard's last ad expires. With `--disk 500`, nothing is freed for the
+  first six weeks, and by day 39 the disks hold 2,496 MB for 270 MB of live ads.
+- **Does a shard of `--capacity 1` fit on a full server?** It needs only 500 kB, but could take
+  nothing there, and the quietest server could get every period while others had room (rule 15). So
+  a full server fits no shard. No other capacity is affected.
 
 ## Rules that must always hold
 1. A search shows each live ad that matches, once, even while the ad is moving.
@@ -33,7 +39,7 @@ None.
   changed, sold or expires meanwhile may be shown as it was at any moment of the search.
 - A search never gives up, and never gives a partial answer. It waits for a server that's down, and
   starts again if one has forgotten an ad that left over a day ago.
-- Retries don't slow down. Posts, moves and searches are retried every minute without end.
+- Retries don't slow down. Offers and searches are retried every minute until they're answered.
 - A shard's live share is of all the ads that it ever took, and not of its capacity. The threshold
   is an option, 25% by default.
 - A transfer is unfinished for its source from the offer until it hears the answer, and for its
@@ -46,6 +52,8 @@ None.
 - A change waits while its ad is being transferred or its server is down, and counts from when it
   takes effect. So a renewal that's held up past the ad's expiry does nothing.
 - An ad's changes take effect in the order given. Each is retried for a whole lifetime of the ad.
+  Those of an ad that has waited for room aren't sent until it's posted. So one that was sold while
+  it waited is still posted, uses space, and can be found for a minute until the sale takes effect.
 - An ad that's renewed while its shard is still open stays where it is.
 - The first period has one shard on each server. A later one has at least one shard, and at most
   four times as many as the last. A server that has been silent for three hours gets none.
@@ -55,10 +63,12 @@ None.
   on a tie.
 - If lack of room leaves no shard of the period taking new ads, and some server could take them, a
   period opens early for `disk`, unless `filled` or `aged` applies. Likewise for moved ads. While no
-  server has room, no period opens for `disk`.
+  server has room, no period opens for `disk`. This goes by the last reports too, so it waits until
+  each host has reported on the period, and a silent server's room doesn't count. A server reports
+  at once when it becomes full, and when its reserve runs out.
 - Only server 1 opens periods. While it's down the current shards go on filling, and then ads wait.
-  Once it's back, it listens for an hour before it ends a period for its age alone. If one fills in
-  that hour, only a server that was already silent before the crash is left out.
+  Once it's back, it listens for an hour before it ends a period for its age alone. If one fills or
+  runs out of room in that hour, only a server that was already silent before the crash is left out.
 - A period's traffic is all the ads that its shards took, as of each server's last report that
   arrived. So it can be short by the last hour's ads, or by more after an outage.
 - A server's writes are the ads that it took or changed, and a crash doesn't reset their count.
@@ -76,7 +86,9 @@ None.
   posted or moved. A change's lost or late copy is in the way only if it was for the ad's server.
 - The audit fails a run in which a server takes an ad without room, or an unexpired ad is turned
   away. Lack of room excuses a waiting post, but not if posting stands still for three hours while a
-  server has room and nothing else is in the way.
+  server has room and nothing else is in the way. The excuse lasts from when a server is full until
+  none is and no post is waiting, and not past the ad's expiry. Meanwhile any post's lost or late
+  message is in the way of them all, since they take turns. A refusal for lack of room isn't.
 - A change that hasn't taken effect when the run ends, after any quiet days, has *lapsed* if its ad
   has expired by then, even if it was asked for after that. Otherwise it's *pending*. Neither is a
   breach in itself. One that took effect is in neither line, even if it was never confirmed.
@@ -90,3 +102,9 @@ None.
 - An ad that doesn't fit goes to another shard, or waits where it is. With `--disk`, a new ad that
   has expired, and has no unanswered offer, is *turned away*: it's never stored, and its changes
   lapse.
+- Once a new ad has been refused for lack of room, new ads wait in line, oldest first, until the
+  line is empty. So an ad may be posted with little of its lifetime left.
+- A shard that has refused a new ad for lack of room takes only moved ones from then on, and is
+  sealed early if all the ads that it took are gone. One that refuses a moved ad is sealed at once.
+- A server's `days full` include any time that it was down. One whose disk has less than 1 MB
+  outside the reserve is always full.

@@ -9,11 +9,14 @@ and reports the searches, each shard's lifetime and the space reclaimed.
     tmp/main --threshold 0                      # gather no survivors, and no shard is dropped
     tmp/main --quiet-days 100                   # go on until all the space is back
     tmp/main --lost 60 --late 50 --crashes 100  # a very bad network
+    tmp/main --list-servers                     # each server's peak, to size its disk
+    tmp/main --disk 3000 --reserve 20           # what smaller disks cost sellers
     tmp/main --days 7 --list-searches           # a line for each search
     tmp/main --help
 
 The same options always give the same report. It exits with 1 if the audit finds a broken rule,
-2 for a bad option and 3 if output was lost. A million ads take about a minute. With `--lost` or
+2 for a bad option and 3 if output was lost. A million ads take about a minute and 500 MB of
+memory, and nothing stops you from asking for more ads or searches than will fit. With `--lost` or
 `--late` near 100, keep `--days` small: retries don't slow down, so a run's time grows with the
 square of its days.
 
@@ -24,6 +27,10 @@ square of its days.
   that moves to the newest period. Once the live share is below the threshold the shard has
   *thinned*, and its survivors are *gathered* there too. The report's columns use these words, and
   its `ads/day` counts moved ads as well as new ones.
+- **Disks.** `--disk` gives each server that many MB, and `--reserve` keeps a share of it for moves.
+  A server is *full* when it has less than 1 MB free outside the reserve. A period gets only the
+  shards that fit, and one opens early, for `disk`, when its shards have no room and another server
+  has. New ads wait their turn for room, and are *turned away* if they expire first.
 - **Changes** that haven't taken effect when the run ends are counted in Totals: as *lapsed* if the
   ad has expired by then, and otherwise as *pending*.
 - **Transfers** take an offer, an acceptance and a release, and the ad can't change in between.
@@ -50,11 +57,18 @@ messages.
   The front end shows a search only when no server's answer is outstanding.
 - A new edit, renewal or sale takes effect, as asked, when it reaches the server where its ad is
   live and isn't moving.
+- No server stores more than its disk, and a new ad never uses the reserve. An open shard takes an
+  ad if its server has room by the 1 MB rule, unless it has already refused that kind, new or moved.
+- An ad is turned away only if there are disks, it has expired and it has no unanswered offer. No
+  shard holds it then or later. That every such ad is turned away is only tested.
 - A store drops a shard only when it has no live ads or unfinished transfers, and never reopens one.
 - An ad starts to leave a shard only if it was renewed after the seal, or the live share is below
   the threshold that the server was given. That the seal's time is recorded rightly is only audited.
 - The formula for a period's size gives the fewest shards that will do for the expected traffic,
   within the limit on growth. Estimating that traffic and opening that many shards are only tested.
+- The count of shards that fit on a server follows the rule in NOTES.md, and a period opens for
+  `disk` only if some server's last report shows 1 MB free. Keeping to that count, and the rest of
+  when such a period opens, are only tested.
 - The report's ledger enters each change that it's told a seller asked for, crosses it off only when
   it takes effect, and gives what's left as exactly one of lapsed and pending. Which of the two it
   is, and that the report's three lines add up to what was asked, are only tested.
@@ -63,7 +77,7 @@ messages.
 - The first two are proved of a model of the cluster, which runs the real transfer rules and the
   real `Search`. The third is proved of the real nodes, and says that they take only the model's
   steps. That those claims and the model describe the same steps has been read over, and isn't
-  proved.
+  proved. That no shard holds an ad that was turned away is also proved of the model.
 - They assume that each ad is posted once with an id of its own, that shards are hosted only by the
   servers that a search asks, and that the network delivers only what was sent. A node checks on
   every call that a signal is addressed to it, and a shard that an offer carries the right ad.
@@ -79,19 +93,25 @@ An audit keeps its own plain list of ads, and calls none of the nodes' rules.
   server, and at a move, a refusal or a lost or late message of that ad, but not a change's copy to
   another server. Any other crash, or a lost or late plan or load report, excuses only the ads that
   are being posted or moved.
+- A server may take an ad only with room, by the audit's own count, and only an expired ad that's
+  waiting may be turned away. Lack of room excuses a waiting post until it expires, but not if
+  posting stands still for three hours while a server has room and nothing else is in the way.
 - An ad may move only if it was renewed after the seal, or its shard is sealed and below the
   threshold. A shard may be dropped only with no live ad, and no unfinished move or posting.
 
-It sees commands, crashes and lost messages for itself. For when an ad was stored, changed or moved,
-and when a shard was sealed or dropped, it has the servers' word.
+It sees commands, crashes and lost messages for itself. For when an ad was stored, changed, moved or
+turned away, and when a shard was sealed or dropped, it has the nodes' word.
 
 ## What's only tested
 - That searches finish, and that all the space comes back.
 - That renewed ads and survivors do move. On a perfect network, each has to within a day of being
   due, once there's a newer period.
+- That posting and moving resume once there's room, and that a run goes as it would with no disks
+  until they matter.
 - Planning. Whole runs, with crashes and lost reports, compare each period's estimate, size and end
   with the ads that really came. Others, with crashes, compare its hosts with the real writes.
 - The audit. On drawn networks, it has to pass the real nodes, and to catch each change that a front
-  end drops with nothing in its way.
+  end drops with nothing in its way. It also has to catch servers whose disks are larger or smaller
+  than it was told.
 - The report. Its figures are worked out again from a run's raw log, apart from the counts of
   messages, which the network's own test checks. Each exit code has a test.
