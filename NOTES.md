@@ -3,8 +3,8 @@
 ## Open questions about the spec
 - **Should renewed ads be able to use up the reserve?** They can, since any moved ad may use it. But
   a renewal's move seldom frees a shard, so on small disks they leave no room to gather survivors,
-  and nothing is freed until a shard's last ad expires. With `--disk 500`, nothing is freed for the
-  first six weeks, and by day 39 the disks hold 2,496 MB for 270 MB of live ads.
+  and nothing is freed until a shard's last ad expires. With `--disk 500`, nothing has been freed by
+  day 39, when the disks hold 2,496 MB for 270 MB of live ads.
 - **Does a shard of `--capacity 1` fit on a full server?** It needs only 500 kB, but could take
   nothing there, and the quietest server could get every period while others had room (rule 15). So
   a full server fits no shard. No other capacity is affected.
