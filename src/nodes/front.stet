@@ -198,9 +198,23 @@ pub fn Front.retry(edit self, now: Moment, edit out: Outbox) {
 
   @turn_away_expired(now, edit out)
   @take_from_waitlist()
-  for ad in @active.keys() { @offer(ad, now, edit out) }
-  for search, _ in @searches { @ask(search, edit out) }
+  spec remaining = self
+  for ad in @active.keys() {
+    invariant every id: AdId { is_offered(remaining.slot(id), @slot(id), now) }
+    invariant out.gained_only(old out, (to, sent) => sent is :transfer(_) and @may_send(to, sent))
+
+    @offer(ad, now, edit out)
+  }
+
+  for search, _ in @searches {
+    invariant out.gained_only(old out, (to, sent) => @may_send(to, sent))
+
+    @ask(search, edit out)
+  }
+
   for ad in @backlogs.filter_map((ad, backlog) => if now >= backlog.retry_at { ad } else { none }) {
+    invariant out.gained_only(old out, (to, sent) => @may_send(to, sent))
+
     // Nobody answers for an ad that's gone, and after a whole lifetime this one must be.
     if now - @backlogs[ad].first_sent_at > @backlogs[ad].lifetime {
       @advance(ad, now, edit out)
