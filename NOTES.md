@@ -1,13 +1,11 @@
 # Notes
 
 ## Open questions about the spec
-- **Should renewed ads be able to use up the reserve?** They can, since any moved ad may use it. But
-  a renewal's move seldom frees a shard, so on small disks they leave no room to gather survivors,
-  and nothing is freed until a shard's last ad expires. With `--disk 500`, nothing has been freed by
-  day 39, when the disks hold 2,496 MB for 270 MB of live ads.
-- **Does a shard of `--capacity 1` fit on a full server?** It needs only 500 kB, but could take
-  nothing there, and the quietest server could get every period while others had room (rule 15). So
-  a full server fits no shard. No other capacity is affected.
+- **Should a skipped shard still count as skipped when a renewed ad is looked up in it?** It does. A
+  shard that was sealed before the cutoff can hold an ad that was renewed after it, until the ad
+  moves. That's usually within the hour, but can take weeks on full disks. Skipping that ad would
+  break rule 1, so each shard lists such ads, and a search that skips the shard still checks those.
+  `shard reads` goes by the seal alone, as the ticket says, and so leaves those lookups out.
 
 ## Rules that must always hold
 1. A search shows each live ad that matches, once, even while the ad is moving.
@@ -33,12 +31,23 @@
 17. Every ad that I submitted is exactly one of posted, waiting and turned away.
 18. Until a server is full, a plan is altered or an ad is turned away, a run goes exactly as it
     would without `--disk`.
+19. A search never shows an ad that's older than its cutoff.
+20. `--fresh` changes only the ads shown and the `shard reads` line. Posts, moves, drops, messages
+    and times stay as they are.
 
 ## Other rules that a user would notice
 - An ad that's live and matches from a search's start to its end has to be shown. One that's posted,
   changed, sold or expires meanwhile may be shown as it was at any moment of the search.
 - A search never gives up, and never gives a partial answer. It waits for a server that's down, and
   starts again if one has forgotten an ad that left over a day ago.
+- `--fresh N` gives each search a cutoff, N days before it began. That stays put however long the
+  search takes, and may be before the run began. An ad then matches only if it was submitted or last
+  renewed at or after the cutoff. An edit, a move or a wait to be posted doesn't make it newer.
+- A server skips the shards that were sealed before the cutoff, and reads the rest, including one
+  that was sealed at the cutoff itself.
+- Each time that a server answers a search with its ads, even with none, every shard that it has
+  counts once in `shard reads`. That includes a repeated request, and an answer that's lost. Giving
+  a mark, or saying that it has forgotten, counts for nothing.
 - Retries don't slow down. Offers and searches are retried every minute until they're answered.
 - A shard's live share is of all the ads that it ever took, and not of its capacity. The threshold
   is an option, 25% by default.
@@ -60,7 +69,7 @@
 - With `--disk`, each shard of a later period needs 500 kB for each ad of `--capacity`, outside the
   reserve, by the server's last report and counting the shards just given to it. A period gets no
   more shards than fit. If none fits, it gets one, on the server with most room, the lowest number
-  on a tie.
+  on a tie. A full server fits no shard, even at `--capacity 1`.
 - If lack of room leaves no shard of the period taking new ads, and some server could take them, a
   period opens early for `disk`, unless `filled` or `aged` applies. Likewise for moved ads. While no
   server has room, no period opens for `disk`. This goes by the last reports too, so it waits until
@@ -99,6 +108,7 @@
 - A MB is 1,000 kB. Every ad that a shard took uses space until that shard is dropped. A server
   takes a moved ad only with at least 1 MB free. It takes a new ad only with at least 1 MB free
   outside the reserve, and is *full* otherwise. Without `--disk`, `--reserve` does nothing.
+- Any moved ad may use the reserve, renewed or not.
 - An ad that doesn't fit goes to another shard, or waits where it is. With `--disk`, a new ad that
   has expired, and has no unanswered offer, is *turned away*: it's never stored, and its changes
   lapse.
