@@ -20,7 +20,11 @@ pub type Action = reprice(Int) | renew | sell
 // A later change has a higher revision, which is how a repeated or overtaken one is recognized.
 pub data Change { ad: AdId, revision: Int, action: Action }
 
-pub data Query { category: Category, max_price: Int }
+pub data Query {
+  category: Category,
+  max_price: Int,
+  cutoff: Moment? = none,  // Ads that were listed before this don't match.
+}
 
 pub fn Ad.is_expired(self, now: Moment) -> Bool { now >= @listed_at + @lifetime }
 
@@ -54,7 +58,17 @@ pub fn Ad.changed(self, change: Change, now: Moment) -> Ad? {
 pub fn Query.matches(self, ad: Ad, now: Moment) -> Bool {
   // The proofs about searches mean this by "matches".
   claim result
-    == (ad.category == @category and ad.price <= @max_price and now < ad.listed_at + ad.lifetime)
+    == (ad.category == @category
+      and ad.price <= @max_price
+      and now < ad.listed_at + ad.lifetime
+      and if @cutoff is some(cutoff) { ad.listed_at >= cutoff } else { true })
 
-  ad.category == @category and ad.price <= @max_price and not ad.is_expired(now)
+  ad.category == @category
+    and ad.price <= @max_price
+    and not ad.is_expired(now)
+    and not @is_too_old(ad.listed_at)
+}
+
+pub fn Query.is_too_old(self, moment: Moment) -> Bool {
+  @cutoff is some(cutoff) and moment < cutoff
 }

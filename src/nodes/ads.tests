@@ -1,4 +1,4 @@
-import ./samples { any_car, at, car }
+import ./samples { any_car, at, car, cars_since }
 
 const renewal = Change { ad: 1, revision: 5, action: :renew }
 
@@ -20,4 +20,16 @@ test "a query matches its category, up to and including its price" {
   expect Query { category: :cars, max_price: 30_000 }.matches(car(1), at(0s))
   expect not Query { category: :cars, max_price: 29_999 }.matches(car(1), at(0s))
   expect not Query { category: :pets, max_price: 30_000 }.matches(car(1), at(0s))
+}
+
+test "a query matches ads that were listed at or after its cutoff" {
+  expect cars_since(each(-1ms, 0s)).matches(car(1), at(1h))
+  expect not cars_since(1ms).matches(car(1), at(1h))
+  expect not cars_since(0s).matches(car(1), at(100h))
+}
+
+test "a renewal makes an ad newer, and an edit doesn't" {
+  action = each(Action.renew, Action.reprice(5))
+  changed = car(1).changed(Change { ..renewal, action }, at(9h)) else panic("it wasn't sold")
+  expect cars_since(9h).matches(changed, at(10h)) == (action is :renew)
 }

@@ -8,6 +8,8 @@ pub const newer = ShardId { period: 2, number: 1, host: 2 }
 
 pub fn at(elapsed: Duration) -> Moment { Moment.epoch() + elapsed }
 
+pub fn cars_since(cutoff: Duration) -> Query { Query { ..any_car, cutoff: at(cutoff) } }
+
 pub fn car(id: AdId) -> Ad {
   Ad { id, category: :cars, price: 30_000, kilobytes: 100, listed_at: at(0s), lifetime: 100h }
 }

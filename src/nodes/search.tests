@@ -1,4 +1,4 @@
-import ./samples { any_car, at, car }
+import ./samples { any_car, at, car, cars_since }
 
 fn marked_search() -> Search {
   var search = Search(any_car, [1, 2])
@@ -44,4 +44,11 @@ test "a server knows when it has forgotten a departure" {
 
   departures.crash()
   expect departures.since(1, any_car) is none and departures.since(2, any_car)?.size == 0
+}
+
+test "an ad that has left is held to the cutoff by when it was listed, and not by when it left" {
+  var departures = Departures()
+  renewed = Ad { ..car(2), listed_at: at(5h) }
+  for ad in [car(1), renewed] { departures.add(ad, at(10h)) }
+  expect departures.since(0, cars_since(5h)) == [renewed]
 }

@@ -147,6 +147,7 @@ pub fn Audit.take_stock(edit self, now: Moment) -> List<Ad> {
 fn is_current(ad: Ad, now: Moment) -> Bool { now - ad.listed_at < ad.lifetime }
 
 fn should_show(query: Query, ad: Ad, now: Moment) -> Bool {
+  if query.cutoff is some(cutoff) and cutoff > ad.listed_at { return false }
   is_current(ad, now) and query.category == ad.category and query.max_price >= ad.price
 }
 

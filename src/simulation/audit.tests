@@ -2,7 +2,7 @@
 import random
 import /src/nodes/ads { AdSize }
 import /src/nodes/planner { Policy }
-import /src/nodes/samples { any_car, at, car, newer, older, sale }
+import /src/nodes/samples { any_car, at, car, cars_since, newer, older, sale }
 import ./cluster { Cluster }
 import ./network { Faults }
 
@@ -118,6 +118,21 @@ test "an ad that's posted or repriced during a search may be shown only as it ma
   too_dear = Ad { ..car(1), price: 2_000_000, revision: 1 }
   expect breaches([search, raise, shows([2])]).is_empty()
   expect breaches([search, raise, :search_finished(1, [too_dear, car(2)])]) == [:search_wrong]
+}
+
+test "a search has to show an ad that's as new as its cutoff, and none that's older" {
+  expect breaches([:search_started(1, cars_since(0s)), shows([1])]) == [:search_missed]
+  expect breaches([:search_started(1, cars_since(1ms)), shows([])]).is_empty()
+  expect breaches([:search_started(1, cars_since(1ms)), shows([1])]) == [:search_wrong]
+}
+
+test "an old ad has to be shown if it was renewed before a search, and may be if during it" {
+  fresh = Event.search_started(1, cars_since(1h))
+  shows_renewed = Event.search_finished(1, [Ad { ..car(1), listed_at: at(1h), revision: 1 }])
+  expect breaches([seal, renewal, fresh, shows_renewed]).is_empty()
+  expect breaches([seal, renewal, fresh, shows([])]) == [:search_missed]
+  expect breaches([fresh, renewal, each(shows_renewed, shows([]))]).is_empty()
+  expect breaches([fresh, renewal, shows([1])]) == [:search_wrong]
 }
 
 const asks_to_sell = Happening.asked(:change(1, 100h, :sell))

@@ -1,5 +1,5 @@
 import /src/nodes/ads { Action, Ad, Query }
-import /src/nodes/samples { any_car, at, car }
+import /src/nodes/samples { any_car, at, car, cars_since }
 
 // Ads 1 to 10 are posted at the start, and all but the first expire at 100h.
 fn ten_ads() -> Cluster {
@@ -29,6 +29,16 @@ test "a survivor and a renewed ad move on, and the first period's shards are dro
   cluster.schedule(at(110h), :command(:search(any_car)))
   expect answers(cluster.run_for(120h)) == [(110, [1, 2])]
   expect cluster.servers.all((_, server) => server.store.shards.all((id, _) => id.period > 1))
+}
+
+test "a renewed ad is new before and after it moves, but a survivor that has moved isn't" {
+  var cluster = ten_ads()
+  cluster.schedule(at(90h), :command(:change(2, 100h, :renew)))
+  for time in [90h + 1s, 110h] {
+    cluster.schedule(at(time), :command(:search(cars_since(80h))))
+  }
+
+  expect answers(cluster.run_for(120h)) == [(90, [2]), (110, [2])]
 }
 
 test "a search and a sale wait for a crashed server" {
