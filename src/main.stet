@@ -33,6 +33,7 @@ data Options {
   sales: Percent = 40,        // % of ads that are sold
   renewals: Percent = 20,     // % of unsold ads that are renewed
   searches: Count = 24,       // searches a day
+  fresh: Positive?,           // search only the ads submitted or renewed in the last N days
   crashes: Percent = 3,       // % of servers that crash each day
   lost: Percent = 2,          // % of messages that are lost
   repeated: Percent = 2,      // % of messages that arrive twice
@@ -64,6 +65,7 @@ fn Options.setup(self) -> Setup {
       sales: @sales,
       renewals: @renewals,
       searches_per_day: @searches,
+      max_ad_age: @fresh.map(days => 24h * days),
       crashes: @crashes,
     },
     faults: Faults { lost: @lost, repeated: @repeated, late: @late, max_delay: 1h * @late_hours },

@@ -52,6 +52,21 @@ test "a disk is 1 to 1,000,000 MB, and its reserve 0 to 100%" with scenarios {
   })
 }
 
+test "a search looks back 1 to 1,000,000 days" with scenarios {
+  with_tool(() => {
+    for days in [0, 1_000_001] {
+      expect run_command("--fresh {days}") == CommandResult {
+        exit_code: 2,
+        stderr: "classifieds: --fresh must be 1 to 1000000 (see --help)\n",
+      }
+    }
+
+    for days in [1, 1_000_000] {
+      expect run_command("--days 2 --ads 3 --fresh {days}").exit_code == 0
+    }
+  })
+}
+
 test "more than 1,000 servers are refused, and the help says so" with scenarios {
   with_tool(() => {
     for arguments in ["--servers 1001 --days 1", "--servers 100000 --days 1 --ads 0 --searches 0"] {
@@ -88,6 +103,7 @@ test "each option sets what it names" {
     late_hours: 19,
     disk: 20,
     reserve: 21,
+    fresh: 22,
     list_searches: false,
     list_servers: false,
   }
@@ -111,6 +127,7 @@ test "each option sets what it names" {
       sales: 12,
       renewals: 13,
       searches_per_day: 14,
+      max_ad_age: 24h * 22,
       crashes: 15,
     },
     faults: Faults { lost: 16, repeated: 17, late: 18, max_delay: 19h },
@@ -119,8 +136,15 @@ test "each option sets what it names" {
 
 // No option makes the nodes break a rule, so this tells the audit of a sale that nobody asked for.
 fn main_with_stray_sale() -> u8 {
-  var outcome =
-    Options { days: 1, ads: 3, disk: none, list_searches: false, list_servers: false }.setup().run()
+  var outcome = Options {
+    days: 1,
+    ads: 3,
+    disk: none,
+    fresh: none,
+    list_searches: false,
+    list_servers: false,
+  }.setup().run()
+
   outcome.audit.observe(:told(:changed(sale(2))), outcome.cluster.now)
   publish(outcome, list_searches: false, list_servers: false)
 }

@@ -19,7 +19,8 @@ pub data Demand {
   sales: Percent,
   renewals: Percent,
   searches_per_day: Int,
-  crashes: Percent,  // each server's chance each day
+  max_ad_age: Duration? = none,  // how far back each search looks
+  crashes: Percent,              // each server's chance each day
 }
 
 pub type Workload { demand: Demand, servers: Int, rng: Rng, pub readonly last_ad: AdId = 0 }
@@ -52,8 +53,10 @@ pub fn Workload.day(edit self, day: Int) -> Script {
 
   for _ in 0..@demand.searches_per_day {
     category = @category()
-    query = Query { category, max_price: @price(category) }
-    script.push((@moment_on(day), :command(:search(query))))
+    max_price = @price(category)
+    at = @moment_on(day)
+    cutoff = @demand.max_ad_age.map(age => at - age)
+    script.push((at, :command(:search(Query { category, max_price, cutoff }))))
   }
 
   for server in 1..=@servers {
