@@ -1,7 +1,7 @@
 import ./disk { Disk }
 import ./handoff { Signal }
 import ./ids { inbox }
-import ./samples { any_car, at, car, newer, older, sale }
+import ./samples { any_car, at, car, cars_since, newer, older, sale }
 import ./shard { Percent }
 
 const policy = Policy { servers: 2, capacity: 10, threshold: 25, period_length: 96h }
@@ -85,6 +85,13 @@ test "an ad that expired before it left isn't found" {
   var server = with_ad_leaving()
   _ = server.given(signal(newer, older, :accepted), 102h)
   expect server.answer(:scan(1, any_car, 0), at(103h)) == :found(1, [])
+}
+
+test "a crash doesn't hide a renewed ad that has yet to leave a skipped shard" {
+  var server = with_ad_leaving()
+  server.crash()
+  renewed = Ad { ..car(1), listed_at: at(2h), revision: 1 }
+  expect server.answer(:scan(1, cars_since(2h), 0), at(50h)) == :found(1, [renewed])
 }
 
 // Ad 1 expires at 102h, and has been offered to the newer shard.

@@ -1,5 +1,5 @@
 // A shard takes ads until it's sealed. Their space comes back only when it's dropped whole.
-import ./ads { Ad, AdId }
+import ./ads { Ad, AdId, Query }
 import ./handoff { Input, Slot }
 import ./ids { Arrival }
 
@@ -14,12 +14,16 @@ pub type Shard {
   pub readonly refuses_new: Bool = false,       // It has refused a new ad for lack of room.
   pub readonly slots: Map<AdId, Slot> = Map(),  // one for every ad that it ever took
   pub readonly transfers: Set<AdId> = Set(),
+  renewed: Set<AdId> = Set(),  // the ads that it holds which are newer than its seal
   pub readonly held: Int = 0,
   pub readonly kilobytes: Int = 0,
 }
   claim @held == @slots.values().count(slot => slot.holds_ad())
   claim every ad: AdId {
     @transfers.has(ad) == (@slots.get(ad) else :vacant).is_in_transfer()
+  }
+  claim every ad: AdId {
+    @renewed.has(ad) == is_newer(@slots.get(ad) else :vacant, @sealed_at)
   }
   claim every id, slot in @slots {
     if slot.ad() is some(ad) { ad.id == id }
@@ -40,10 +44,40 @@ pub fn Shard.ads(self, is_wanted: fn(Ad) -> Bool) -> List<Ad> {
   @slots.filter_map((_, slot) => if slot.ad() is some(ad) and is_wanted(ad) { ad } else { none })
 }
 
+pub fn Shard.is_skipped_by(self, query: Query) -> Bool {
+  @sealed_at is some(sealed_at) and query.is_too_old(sealed_at)
+}
+
+// An ad that's renewed after the seal stays until it can move, which may take weeks. So a search
+// that skips the shard still has to check those ads, though no others.
+pub fn Shard.matching(self, query: Query, now: Moment) -> List<Ad> {
+  claim every ad: Ad {
+    result.has(ad) == (@slot(ad.id).ad() == ad and query.matches(ad, now))
+  }
+
+  if not @is_skipped_by(query) { return @ads(ad => query.matches(ad, now)) }
+  @renewed.filter_map(id => if @slot(id).ad() is some(ad) and query.matches(ad, now) {
+    ad
+  } else {
+    none
+  })
+}
+
+fn is_newer(slot: Slot, sealed_at: Moment?) -> Bool {
+  sealed_at is some(at) and slot.ad() is some(ad) and ad.listed_at > at
+}
+
 pub fn Shard.is_open(self) -> Bool { @sealed_at is none }
 
 pub fn Shard.seal(edit self, now: Moment) {
-  if @is_open() { @sealed_at = now }
+  if not @is_open() { return }
+  @sealed_at = now
+  @renewed = newer_ads(@slots, now)
+}
+
+// There are none at a seal while all nodes read one clock, but searches needn't depend on that.
+fn newer_ads(slots: Map<AdId, Slot>, sealed_at: Moment) -> Set<AdId> {
+  Set.of(slots.filter_map((id, slot) => if is_newer(slot, sealed_at) { id } else { none }))
 }
 
 pub fn Shard.takes(self, arrival: Arrival) -> Bool {
@@ -99,9 +133,13 @@ pub fn Shard.apply(edit self, id: AdId, input: Input, now: Moment) {
   if before.holds_ad() { @held -= 1 }
   if after.holds_ad() { @held += 1 }
   if after.is_in_transfer() { @transfers.add(id) } else { @transfers.swap_remove(id) }
+  if is_newer(after, @sealed_at) { @renewed.add(id) } else { @renewed.swap_remove(id) }
   if after is :arriving(ad, _) {
     @kilobytes += ad.kilobytes
-    if @slots.size == @capacity { @sealed_at = now }
+    if @slots.size == @capacity {
+      @sealed_at = now
+      @renewed = newer_ads(@slots, now)
+    }
   }
 }
 

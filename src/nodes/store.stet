@@ -70,7 +70,7 @@ pub fn Store.matching(self, query: Query, now: Moment) -> List<Ad> {
   claim every ad: Ad { result.has(ad) == (@holds(ad) and query.matches(ad, now)) }
 
   var found = List<Ad>()
-  for _, shard in @shards { found.append(shard.ads(ad => query.matches(ad, now))) }
+  for _, shard in @shards { found.append(shard.matching(query, now)) }
   found
 }
 
