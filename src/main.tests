@@ -67,6 +67,13 @@ test "a search looks back 1 to 1,000,000 days" with scenarios {
   })
 }
 
+test "with --fresh, the shard reads are reported even if nobody searched" with scenarios {
+  with_tool(() => {
+    run = run_command("--days 1 --ads 3 --searches 0 --fresh 1")
+    expect run.stdout.contains("search time   -\nshard reads   0 read, 0 skipped\n")
+  })
+}
+
 test "more than 1,000 servers are refused, and the help says so" with scenarios {
   with_tool(() => {
     for arguments in ["--servers 1001 --days 1", "--servers 100000 --days 1 --ads 0 --searches 0"] {

@@ -180,6 +180,12 @@ fn totals(outcome: Outcome) -> Text {
     ["crashes", outcome.cluster.crashes.with_commas()],
   ]
 
+  if history.has_cutoffs {
+    reads = tally([(history.shards_read, "read"), (history.shards_skipped, "skipped")])
+    search_time = rows.find_where(row => row[0] == "search time") else panic("it's always there")
+    rows.insert(search_time + 1, ["shard reads", reads])
+  }
+
   if history.disk is not none {
     rows.insert(1, ["turned away", tally([(history.turned_away, "ads")])])
   }

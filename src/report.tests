@@ -21,7 +21,12 @@ expect by_kind(List.filled(1000, Action.sell) + [:renew]) == "0 edits, 1 renewal
 
 // The rest works each figure out again from a run's raw log, without its history or its audit.
 
-data Recount { disk: Disk?, log: List<(Moment, Happening)>, events: List<(Moment, Event)> }
+data Recount {
+  disk: Disk?,
+  max_ad_age: Duration?,
+  log: List<(Moment, Happening)>,
+  events: List<(Moment, Event)>,
+}
 
 fn Recount.new(setup: Setup) -> Recount {
   log = log_of(setup)
@@ -31,7 +36,7 @@ fn Recount.new(setup: Setup) -> Recount {
     none
   })
 
-  Recount { disk: setup.policy.disk, log, events }
+  Recount { disk: setup.policy.disk, max_ad_age: setup.demand.max_ad_age, log, events }
 }
 
 fn Recount.count(self, is_wanted: fn(Event) -> Bool) -> Int {
@@ -215,6 +220,27 @@ fn Recount.unmet(self, end: Moment, has_expired: Bool) -> Text {
     + " {unmet.count(action => action is :sell)} sales"
 }
 
+// This takes only the time and the server of each answer from the server's own count.
+fn Recount.shard_reads(self, max_ad_age: Duration) -> Text {
+  searches = @searches()
+  var seals = Map<ShardId, Moment?>(), read = 0, skipped = 0
+  for (at, event) in @events {
+    match event {
+      :shard_opened(shard) => seals[shard] = none
+      :shard_sealed(shard) => seals[shard] = at
+      :shard_dropped(shard, _) => seals.swap_remove(shard)
+      :shards_read(number, server, _, _) => for shard, seal in seals {
+        if shard.host != server { continue }
+        is_old = seal is some(sealed_at) and searches[number - 1].at - sealed_at > max_ad_age
+        if is_old { skipped += 1 } else { read += 1 }
+      }
+      else => {}
+    }
+  }
+
+  "{read.with_commas()} read, {skipped.with_commas()} skipped"
+}
+
 // The network's own test checks its counts.
 fn Recount.total_rows(self, end: Moment, traffic: Traffic) -> List<Text> {
   posting_waits = @events.filter_map(((at, event)) => {
@@ -254,6 +280,7 @@ fn Recount.total_rows(self, end: Moment, traffic: Traffic) -> List<Text> {
       + " {traffic.repeated.with_commas()} repeated, {traffic.late.with_commas()} late",
     "crashes {@log.count(entry => entry.1 is :outage(_, _))}",
   ]
+  if @max_ad_age is some(age) { rows.insert(8, "shard reads {@shard_reads(age)}") }
   if @disk is not none { rows.insert(1, "turned away {turned_away} ads") }
   rows
 }
@@ -280,7 +307,7 @@ test "every figure in the report is what the run's own log adds up to" {
     ..stormy,
     seed: each(0..3),
     policy: Policy { ..stormy.policy, disk: each(none, some(Disk { megabytes: 12, reserve: 20 })) },
-    demand: Demand { ..stormy.demand, searches_per_day: 12 },
+    demand: Demand { ..stormy.demand, searches_per_day: 12, max_ad_age: each(none, some(6h)) },
     quiet_days,
   }
 

@@ -40,6 +40,7 @@ pub type Event =
   | shard_sealed(ShardId)
   | shard_dropped(shard: ShardId, kilobytes: Int)
   | search_started(search: SearchId, query: Query)
+  | shards_read(search: SearchId, server: NodeId, read: Int, skipped: Int)  // only with a cutoff
   | search_finished(search: SearchId, ads: List<Ad>)
 
 pub data Outbox { messages: List<(NodeId, Message)> = [], events: List<Event> = [] }

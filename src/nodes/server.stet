@@ -3,7 +3,7 @@
 import ./ads { Ad, AdId, Change, Query }
 import ./handoff { Input, Slot }
 import ./ids { Arrival, NodeId, ShardId, arrival_from, front_end }
-import ./messages { Message, Outbox, Transfer }
+import ./messages { Message, Outbox, SearchId, Transfer }
 import ./plan { Plan, Router }
 import ./planner { Load, Opening, Planner, Policy, planning_server }
 import ./search { Departure, Departures, Mark, Reply, Request, has_match }
@@ -167,7 +167,12 @@ pub fn Server.receive(edit self, message: Message, now: Moment, edit out: Outbox
     :plan(plan) => @follow(plan, now, edit out)
     :load(load) => @receive_load(load, now, edit out)
     :search_request(search, request) => {
-      out.send(front_end, :search_reply(search, @id, @answer(request, now)))
+      reply = @answer(request, now)
+      if request is :scan(_, query, _) and reply is :found(_, _) {
+        @note_reads(search, query, edit out)
+      }
+
+      out.send(front_end, :search_reply(search, @id, reply))
     }
     :confirmed(_) | :search_reply(_, _, _) => panic("only the front end is sent these")
   }
@@ -394,4 +399,10 @@ fn Server.answer(self, request: Request, now: Moment) -> Reply {
   :scan(round, query, since) = request else return :marked(@departures.mark)
   departed = @departures.since(since, query) else return :forgotten(round, @departures.mark)
   :found(round, departed + @store.matching(query, now))
+}
+
+fn Server.note_reads(self, search: SearchId, query: Query, edit out: Outbox) {
+  if query.cutoff is none { return }
+  skipped = @store.shards.count((_, shard) => shard.is_skipped_by(query))
+  out.note(:shards_read(search, @id, @store.shards.size - skipped, skipped))
 }

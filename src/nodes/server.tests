@@ -94,6 +94,30 @@ test "a crash doesn't hide a renewed ad that has yet to leave a skipped shard" {
   expect server.answer(:scan(1, cars_since(2h), 0), at(50h)) == :found(1, [renewed])
 }
 
+// The shards read and skipped, for each count that the request gives rise to.
+fn Server.reads(edit self, request: Request) -> List<(Int, Int)> {
+  var out = Outbox {}
+  @receive(:search_request(1, request), at(5h), edit out)
+  out.events.filter_map(event => {
+    :shards_read(_, _, read, skipped) = event else return none
+    some((read, skipped))
+  })
+}
+
+test "each answer counts every shard once, even if it's repeated or has no ads" {
+  var server = started(2)
+  _ = server.given(second_plan)
+  for _ in 0..2 { expect server.reads(:scan(1, cars_since(2h), 0)) == [(1, 1)] }
+  expect server.reads(:scan(1, cars_since(1h), 0)) == [(2, 0)]
+}
+
+test "giving a mark, or having forgotten, reads no shard" {
+  var server = with_ad_leaving()
+  _ = server.given(signal(newer, older, :accepted), 3h)
+  server.crash()
+  expect server.reads(each(Request.mark, Request.scan(1, cars_since(2h), 0))) == []
+}
+
 // Ad 1 expires at 102h, and has been offered to the newer shard.
 fn with_ad_leaving() -> Server {
   var server = started(1)

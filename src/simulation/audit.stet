@@ -132,7 +132,7 @@ fn Audit.check_event(edit self, event: Event, now: Moment) {
       }
     }
     :search_finished(search, ads) => @check_search(search, ads, now)
-    :period_opened(_) => {}
+    :period_opened(_) | :shards_read(_, _, _, _) => {}
   }
 }
 

@@ -13,9 +13,9 @@ import ./workload { Demand }
 type Few = Int where 1 <= it <= 5
 type Log = List<(Moment, Happening)>
 
-// All that has to stay the same: everything but the cutoffs and the ads shown.
+// All that has to stay the same: everything but the cutoffs, the reads and the ads shown.
 fn rest_of(log: Log) -> Log {
-  log.map(((at, happening)) => {
+  log.filter(entry => entry.1 is not :told(:shards_read(_, _, _, _))).map(((at, happening)) => {
     rest: Happening = match happening {
       :asked(:search(query)) => :asked(:search(Query { ..query, cutoff: none }))
       :told(:search_started(id, query)) =>

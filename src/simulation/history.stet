@@ -51,6 +51,7 @@ pub data Space { live_ads: Int = 0, live: Int = 0, written: Int = 0, reclaimed: 
 
 pub data History {
   disk: Disk?,
+  has_cutoffs: Bool,
   periods: List<(Moment, Opening)> = [],
   shards: Map<ShardId, ShardLife> = Map(),
   servers: Map<NodeId, ServerLife> = Map(),
@@ -62,6 +63,8 @@ pub data History {
   edits: Int = 0,
   renewals: Int = 0,
   sales: Int = 0,
+  shards_read: Int = 0,  // These two count only for searches that have a cutoff.
+  shards_skipped: Int = 0,
 }
 
 pub fn History.observe(edit self, event: Event, now: Moment) {
@@ -97,6 +100,10 @@ pub fn History.observe(edit self, event: Event, now: Moment) {
     :move_finished(shard, _, :renewed) => @shards[shard].renewed += 1
     :move_finished(shard, _, :survivor) => @shards[shard].gathered += 1
     :search_started(search, query) => @searches[search] = SearchLog { started_at: now, query }
+    :shards_read(_, _, read, skipped) => {
+      @shards_read += read
+      @shards_skipped += skipped
+    }
     :search_finished(search, ads) => {
       edit log = @searches[search]
       log.answer = Answer { took: now - log.started_at, shown: ads.size }

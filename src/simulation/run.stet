@@ -23,7 +23,7 @@ pub fn Setup.run(self) -> Outcome {
   var workload = Workload(@demand, @policy.servers, random.stream(@seed, 0))
   var cluster = Cluster(@policy, @faults, random.stream(@seed, 1))
   var audit = Audit(@policy.threshold, @policy.disk)
-  var history = History { disk: @policy.disk }
+  var history = History { disk: @policy.disk, has_cutoffs: @demand.max_ad_age is not none }
   var ledger = Ledger()
   days = @demand.days + @quiet_days
   for day in 0..days {
