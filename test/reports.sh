@@ -31,6 +31,19 @@ check dead-with-disks --lost 100 --days 3 --ads 20 --ad-days 1 --servers 2 --edi
 check large-reserve --lost 0 --late 0 --repeated 0 --crashes 0 --days 6 --ads 50 --ad-days 2 \
   --servers 2 --disk 1000 --reserve 80
 
+check fresh-renewals --lost 0 --late 0 --repeated 0 --crashes 0 --days 6 --ads 100 --ad-days 2 \
+  --servers 2 --renewals 100 --searches 2 --list-searches --fresh 1
+check fresh-edits-and-moves --lost 0 --late 0 --repeated 0 --crashes 0 --days 12 --ads 60 \
+  --ad-days 4 --period 2 --servers 2 --renewals 0 --edits 100 --threshold 60 --searches 1 \
+  --list-searches --fresh 2
+check fresh-forever --days 15 --ads 60 --ad-days 4 --period 3 --servers 3 --fresh 1000000
+check fresh-season --renewals 0 --fresh 3
+check fresh-storm --days 12 --quiet-days 4 --ads 60 --ad-days 4 --period 2 --servers 3 \
+  --renewals 0 --lost 40 --late 30 --repeated 30 --crashes 60 --searches 1 --list-searches \
+  --fresh 1
+check fresh-full-disks --days 15 --ads 60 --ad-days 4 --period 3 --servers 2 --capacity 100 \
+  --renewals 0 --disk 150 --list-servers --fresh 2
+
 "$PROGRAM" --lost 90 > report
 grep -qx 'lapsed        201 edits, 689 renewals, 921 sales' report
 grep -qx 'pending       59 edits, 18 renewals, 173 sales' report
