@@ -92,6 +92,9 @@ pub type Search {
 }
   claim every id, ad in @found { ad.id == id }
 
+  // Its cutoff stays put, even when it starts another round.
+  claim every method { @query == old @query }
+
 pub fn Search.new(query: Query, servers: [NodeId]) -> Search {
   Search { query, servers, waiting_for: Set.of(servers) }
 }

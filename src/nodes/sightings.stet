@@ -6,7 +6,7 @@
 // a reply that was ever sent may be delivered at any time, any number of times or never, and a
 // server may say at any time that it has forgotten, which covers a crash. The claims in server.stet
 // and front.stet say that the nodes take only these steps. Both are sound by induction, and the
-// last three proofs say what that gives.
+// last four proofs say what that gives.
 import ./ads { Ad, AdId, Query }
 import ./custody { Step, World, posted }
 import ./ids { NodeId, ShardId, inbox }
@@ -257,6 +257,9 @@ pub spec fn Scene.is_sound(self) -> Bool {
     and every server: NodeId, reply: Reply {
       if @replies.has((server, reply)) { @is_reply_sound(server, reply) }
     }
+    and every ad: Ad {
+      not @versions.has(ad) or not @search.query.is_too_old(ad.listed_at)
+    }
     and @sees_only_versions()
     and (not @is_owed or @will_find())
 }
@@ -289,6 +292,12 @@ pub proof fn live_ad_is_shown(scene: Scene) {
 pub proof fn ad_is_shown_only_as_listed(scene: Scene) {
   require scene.is_sound()
   claim every ad in scene.search.results() { ad.id != scene.trail.id or scene.versions.has(ad) }
+}
+
+// It never shows an ad that was listed before its cutoff, wherever that copy was found.
+pub proof fn old_ad_is_never_shown(scene: Scene, cutoff: Moment) {
+  require scene.is_sound() and scene.search.query.cutoff == cutoff
+  claim every ad in scene.search.results() { ad.id != scene.trail.id or ad.listed_at >= cutoff }
 }
 
 // An ad that was sold before the search began starts with no version to show, and never gains one.

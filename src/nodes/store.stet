@@ -69,6 +69,11 @@ pub spec fn Store.holds(self, ad: Ad) -> Bool {
 pub fn Store.matching(self, query: Query, now: Moment) -> List<Ad> {
   claim every ad: Ad { result.has(ad) == (@holds(ad) and query.matches(ad, now)) }
 
+  // It never reads through a shard that was sealed before the cutoff.
+  claim before Shard.ads(shard, _) {
+    if query.cutoff is some(cutoff) and shard.sealed_at is some(sealed_at) { sealed_at >= cutoff }
+  }
+
   var found = List<Ad>()
   for _, shard in @shards { found.append(shard.matching(query, now)) }
   found
