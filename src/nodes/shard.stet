@@ -14,9 +14,11 @@ pub type Shard {
   pub readonly refuses_new: Bool = false,       // It has refused a new ad for lack of room.
   pub readonly slots: Map<AdId, Slot> = Map(),  // one for every ad that it ever took
   pub readonly transfers: Set<AdId> = Set(),
-  renewed: Set<AdId> = Set(),  // the ads that it holds which are newer than its seal
   pub readonly held: Int = 0,
   pub readonly kilobytes: Int = 0,
+  // The ads that it holds which are newer than its seal. The box keeps a shard small, since each
+  // retry goes through them all.
+  renewed: Box<Set<AdId>> = Box.of(Set()),
 }
   claim @held == @slots.values().count(slot => slot.holds_ad())
   claim every ad: AdId {
@@ -72,7 +74,7 @@ pub fn Shard.is_open(self) -> Bool { @sealed_at is none }
 pub fn Shard.seal(edit self, now: Moment) {
   if not @is_open() { return }
   @sealed_at = now
-  @renewed = newer_ads(@slots, now)
+  @renewed = Box.of(newer_ads(@slots, now))
 }
 
 // There are none at a seal while all nodes read one clock, but searches needn't depend on that.
@@ -138,7 +140,7 @@ pub fn Shard.apply(edit self, id: AdId, input: Input, now: Moment) {
     @kilobytes += ad.kilobytes
     if @slots.size == @capacity {
       @sealed_at = now
-      @renewed = newer_ads(@slots, now)
+      @renewed = Box.of(newer_ads(@slots, now))
     }
   }
 }
