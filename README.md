@@ -11,6 +11,7 @@ and reports the searches, each shard's lifetime and the space reclaimed.
     tmp/main --lost 60 --late 50 --crashes 100  # a very bad network
     tmp/main --list-servers                     # each server's peak, to size its disk
     tmp/main --disk 3000 --reserve 20           # what smaller disks cost sellers
+    tmp/main --fresh 3                          # search only the last 3 days' ads
     tmp/main --days 7 --list-searches           # a line for each search
     tmp/main --help
 
@@ -30,13 +31,25 @@ square of its days.
 - **Disks.** `--disk` gives each server that many MB, and `--reserve` keeps a share of it for moves.
   A server is *full* when it has less than 1 MB free outside the reserve. A period gets only the
   shards that fit, and one opens early, for `disk`, when its shards have no room and another server
-  has. New ads wait their turn for room, and are *turned away* if they expire first.
+  has. A full server fits no shard, even at `--capacity 1`. New ads wait their turn for room, and
+  are *turned away* if they expire first. Any moved ad may use the reserve, renewed or not, so too
+  small a reserve can stop space from coming back for weeks: `--disk 2000` turns 24,333 ads away,
+  but only 4,606 with `--reserve 20`.
 - **Changes** that haven't taken effect when the run ends are counted in Totals: as *lapsed* if the
   ad has expired by then, and otherwise as *pending*.
 - **Transfers** take an offer, an acceptance and a release, and the ad can't change in between.
   No record of a sale has to outlive its shard. See [handoff.stet](src/nodes/handoff.stet).
 - **Searches** take a mark from every server and then read them all, including the ads that left
   since the mark. See [search.stet](src/nodes/search.stet).
+- **Fresh searches.** `--fresh N` gives each search a *cutoff*, N days before it began, and it shows
+  only the ads that were submitted or last renewed since then. A server *skips* the shards that were
+  sealed before the cutoff, and Totals counts each shard once for each answer. With `--fresh 3`,
+  three reads in five are saved:
+
+      shard reads   15,368 read, 23,338 skipped
+
+  A renewed ad that has yet to move out of a skipped shard is still shown. Each shard lists those
+  ads, and looking them up doesn't count as reading it.
 
 src/nodes/ has the rules for the servers and the front end, which do no I/O. src/simulation/ has the
 network, the sellers and buyers, and the audit. [NOTES.md](NOTES.md) has what the spec left open.
@@ -51,6 +64,9 @@ messages.
   and matched throughout, however the ad moved. It shows no ad twice. It shows one only as it was
   listed, live and matching, at some moment of the search, and so none that was sold before it
   began. See [sightings.stet](src/nodes/sightings.stet).
+- A search never shows an ad that's older than its cutoff, and the cutoff stays put. Skipping hides
+  no ad that matches, and a search never reads through a shard that was sealed before its cutoff.
+  That the cutoff is `--fresh` days before the search began is only tested.
 - The servers and the front end's inbox change an ad only by the transfer rules, and each signal
   that they send is the slot's own reply or reminder. A server records every ad that leaves it, and
   tells a search exactly what it holds or has let go since the mark, or else that it has forgotten.
@@ -75,9 +91,10 @@ messages.
 
 ### Where the proofs stop
 - The first two are proved of a model of the cluster, which runs the real transfer rules and the
-  real `Search`. The third is proved of the real nodes, and says that they take only the model's
+  real `Search`. The fourth is proved of the real nodes, and says that they take only the model's
   steps. That those claims and the model describe the same steps has been read over, and isn't
-  proved. That no shard holds an ad that was turned away is also proved of the model.
+  proved. That no shard holds an ad that was turned away, and that no search shows one that's older
+  than its cutoff, are also proved of the model.
 - They assume that each ad is posted once with an id of its own, that shards are hosted only by the
   servers that a search asks, and that the network delivers only what was sent. A node checks on
   every call that a signal is addressed to it, and a shard that an offer carries the right ad.
@@ -87,7 +104,7 @@ messages.
 
 ## What's checked in every run
 An audit keeps its own plain list of ads, and calls none of the nodes' rules.
-- It checks every search against that list.
+- It checks every search against that list, by the search's cutoff if it has one.
 - Only what a seller asked for may take effect, and in the order asked. A post or a change has to
   take effect within three hours, unless its ad ends first. They start again at a crash of the ad's
   server, and at a move, a refusal or a lost or late message of that ad, but not a change's copy to
@@ -108,10 +125,13 @@ turned away, and when a shard was sealed or dropped, it has the nodes' word.
   due, once there's a newer period.
 - That posting and moving resume once there's room, and that a run goes as it would with no disks
   until they matter.
+- That `--fresh` changes only the ads shown and the `shard reads` line. Whole runs are compared,
+  event by event, with the same runs without it.
 - Planning. Whole runs, with crashes and lost reports, compare each period's estimate, size and end
   with the ads that really came. Others, with crashes, compare its hosts with the real writes.
 - The audit. On drawn networks, it has to pass the real nodes, and to catch each change that a front
   end drops with nothing in its way. It also has to catch servers whose disks are larger or smaller
   than it was told.
 - The report. Its figures are worked out again from a run's raw log, apart from the counts of
-  messages, which the network's own test checks. Each exit code has a test.
+  messages, which the network's own test checks, and which requests count as shard reads, which the
+  server's tests check. Each exit code has a test.
