@@ -55,52 +55,72 @@ src/nodes/ has the rules for the servers and the front end, which do no I/O. src
 network, the sellers and buyers, and the audit. [NOTES.md](NOTES.md) has what the spec left open.
 
 ## What's proved
-These hold for any number of servers and shards, through crashes and any lost, repeated or late
-messages.
-- A sold ad never comes back. An ad that hasn't been sold or expired is always held somewhere, can
-  be changed in at most one shard, and has no out-of-date copy in any. Only a newer change alters
-  it, and none revives it once it has expired. See [custody.stet](src/nodes/custody.stet).
-- A search that finishes shows every ad that a shard had taken when it began, and that stayed live
-  and matched throughout, however the ad moved. It shows no ad twice. It shows one only as it was
-  listed, live and matching, at some moment of the search, and so none that was sold before it
-  began. See [sightings.stet](src/nodes/sightings.stet).
-- A search never shows an ad that's older than its cutoff, and the cutoff stays put. Skipping hides
-  no ad that matches, and a search never reads through a shard that was sealed before its cutoff.
-  That the cutoff is `--fresh` days before the search began is only tested.
-- The servers and the front end's inbox change an ad only by the transfer rules, and each signal
-  that they send is the slot's own reply or reminder. A server records every ad that leaves it, and
-  tells a search exactly what it holds or has let go since the mark, or else that it has forgotten.
-  The front end shows a search only when no server's answer is outstanding.
-- A new edit, renewal or sale takes effect, as asked, when it reaches the server where its ad is
-  live and isn't moving.
-- No server stores more than its disk, and a new ad never uses the reserve. An open shard takes an
-  ad if its server has room by the 1 MB rule, unless it has already refused that kind, new or moved.
-- An ad is turned away only if there are disks, it has expired and it has no unanswered offer. No
-  shard holds it then or later. That every such ad is turned away is only tested.
-- A store drops a shard only when it has no live ads or unfinished transfers, and never reopens one.
-- An ad starts to leave a shard only if it was renewed after the seal, or the live share is below
-  the threshold that the server was given. That the seal's time is recorded rightly is only audited.
-- The formula for a period's size gives the fewest shards that will do for the expected traffic,
-  within the limit on growth. Estimating that traffic and opening that many shards are only tested.
-- The count of shards that fit on a server follows the rule in NOTES.md, and a period opens for
-  `disk` only if some server's last report shows 1 MB free. Keeping to that count, and the rest of
-  when such a period opens, are only tested.
-- The report's ledger enters each change that it's told a seller asked for, crosses it off only when
-  it takes effect, and gives what's left as exactly one of lapsed and pending. Which of the two it
-  is, and that the report's three lines add up to what was asked, are only tested.
+These hold for any number of servers and shards, through server crashes and any lost, repeated or
+late messages. An ad counts as *sold*, edited or renewed from when that change takes effect in its
+shard, and not from when its seller asks. Until then, searches show it as it was. That can be hours
+after a crash, or days on a bad network.
+
+**Ads** ([custody.stet](src/nodes/custody.stet))
+- A sold or expired ad never comes back.
+- Any other ad is always in a shard, or waiting to be posted. Only one shard at a time can change
+  it, no shard has an out-of-date copy, and only a newer change alters it.
+- An edit, renewal or sale takes effect as asked when it reaches the server where its ad is live and
+  isn't moving, if it's numbered after the ad's last change. Numbering the changes, and sending each
+  until it takes effect, are only audited and tested.
+
+**Searches** ([sightings.stet](src/nodes/sightings.stet))
+- A search that finishes shows every ad that was posted before it began, and that stayed live and
+  matched throughout, however the ad moved. It shows no ad twice.
+- It shows an ad only as it was, live and matching, at some moment of the search. So it shows none
+  that was sold before it began.
+- It never shows an ad that's older than its cutoff, and the cutoff stays put. That the cutoff is
+  `--fresh` days before the search began is only tested.
+- Skipping old shards hides no ad that matches. That it saves reading is only partly proved: a
+  search never calls `Shard.ads`, which reads a whole shard, on one that was sealed before its
+  cutoff. The counts in `shard reads` are only tested.
+
+**Shards**
+- A shard is dropped only when it has no live ads or unfinished transfers. One that's sealed or
+  dropped never opens again.
+- An ad starts to leave a shard only if it was renewed after the seal, or the shard's live share is
+  below the threshold.
+- The formula for a period's size gives the fewest shards that will do for the expected traffic, up
+  to four times as many as the last period had. Estimating that traffic, and opening that many
+  shards, are only tested.
+
+**Disks**
+- No server stores more than its disk, and a new ad never uses the reserve.
+- A shard that's still open to new ads takes one whenever its server has 1 MB free outside the
+  reserve. Likewise for moved ads, which may use the reserve.
+- An ad is turned away only if there are disks, it has expired, and every shard that it was
+  offered to has refused it. No shard holds it then or later. That every such ad is turned away is
+  only tested.
+- The count of shards that fit on a server allows 500 kB for each ad of `--capacity`, outside the
+  reserve. Giving a server no more than that count is only tested.
+- A period opens for `disk` only if some server last reported 1 MB free. The rest of when such a
+  period opens is only tested.
+
+**The report**
+- Its ledger of changes keeps each one that it's told of until that takes effect, and counts what's
+  left as either lapsed or pending. Which of the two it is, and that the report's `changes`,
+  `lapsed` and `pending` lines add up to what sellers asked for, are only tested.
 
 ### Where the proofs stop
-- The first two are proved of a model of the cluster, which runs the real transfer rules and the
-  real `Search`. The fourth is proved of the real nodes, and says that they take only the model's
-  steps. That those claims and the model describe the same steps has been read over, and isn't
-  proved. That no shard holds an ad that was turned away, and that no search shows one that's older
-  than its cutoff, are also proved of the model.
-- They assume that each ad is posted once with an id of its own, that shards are hosted only by the
-  servers that a search asks, and that the network delivers only what was sent. A node checks on
-  every call that a signal is addressed to it, and a shard that an offer carries the right ad.
 - They say what can't happen, and not that anything finishes. Nodes that sent nothing would meet
   them.
-- Apart from that ledger, nothing is proved of the simulator, the audit or the report.
+- The rules on what happens to an ad and what a search shows are proved of a model of the cluster,
+  which runs the real transfer and search code. The real nodes are proved to change ads only by the
+  transfer rules, to tell a search exactly which matching ads they hold or have let go, and to show
+  a search only once every server has answered. That these are the same steps as the model's has
+  been read over, and isn't proved.
+- The rules take a shard's own word for when it was sealed, and for whether it's still open to new
+  or moved ads. That it records the right time, and closes only for a good reason, is only audited
+  or tested.
+- They assume that a crash leaves a server's disk intact, and that the front end never crashes.
+- They also assume that each ad is posted once with an id of its own, that a search asks every
+  server that has shards, and that the network delivers only what was sent. A node checks on every
+  call that a transfer's message is addressed to it, and a shard that an offer carries the right ad.
+- Apart from the ledger, nothing is proved of the simulator, the audit or the report.
 
 ## What's checked in every run
 An audit keeps its own plain list of ads, and calls none of the nodes' rules.
