@@ -41,6 +41,20 @@ check fresh-season --renewals 0 --fresh 3
 check fresh-storm --days 12 --quiet-days 4 --ads 60 --ad-days 4 --period 2 --servers 3 \
   --renewals 0 --lost 40 --late 30 --repeated 30 --crashes 60 --searches 1 --list-searches \
   --fresh 1
+check fresh-larger-disks --days 15 --ads 60 --ad-days 4 --period 3 --servers 2 --capacity 100 \
+  --renewals 0 --disk 400 --list-servers --fresh 2
+
+check renewals-with-room --lost 0 --late 0 --repeated 0 --crashes 0 --days 8 --servers 1 \
+  --disk 100 --ads 5 --surge 1 --ad-days 1 --period 2 --renewals 100 --sales 0 --list-servers
+check crashes-without-moves --lost 0 --late 0 --repeated 0 --servers 30 --capacity 20 \
+  --crashes 100 --days 6 --ads 100 --threshold 0 --renewals 0 --searches 2 --list-searches
+check large-capacity --lost 0 --late 0 --repeated 0 --crashes 0 --servers 3 --disk 500 \
+  --reserve 25 --ads 40 --ad-days 3 --period 3 --days 12 --capacity 100000 --list-servers
+check tiny-shards --lost 0 --late 0 --repeated 0 --crashes 0 --days 2 --servers 1 --capacity 1 \
+  --disk 100 --ads 4 --surge 1 --ad-days 1 --renewals 100 --sales 0
+check help --help
+
+# The owner gave only this input. Its ads wait for room, so its figures depend on the line's rules.
 check fresh-full-disks --days 15 --ads 60 --ad-days 4 --period 3 --servers 2 --capacity 100 \
   --renewals 0 --disk 150 --list-servers --fresh 2
 
