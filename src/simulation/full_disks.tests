@@ -207,3 +207,26 @@ test "the audit catches servers that take too much, or refuse while they have ro
   expect breaches_with(Disk { ..small, reserve: 10 }, setup).has(:no_room)
   expect breaches_with(Disk { ..small, reserve: 60 }, setup).keys() == [:ignored]
 }
+
+// An ad takes at least 50 kB, so no shard here gets even half of the smaller capacity.
+test "a capacity that no shard comes near costs little, on any small disks" (
+  seed: Int,
+  servers: Few,
+  megabytes: Few,
+  reserve: Percent,
+) {
+  set_time_limit(120s)
+  sent = [40 * megabytes, 1_000_000].map(capacity => {
+    disk = Disk { megabytes, reserve }
+    setup = Setup {
+      ..cramped_but_calm,
+      seed,
+      policy: Policy { servers, capacity, threshold: 60, period_length: 6h, disk },
+      demand: Demand { ..cramped_but_calm.demand, days: 1, ads_per_day: 3000, ad_lifetime: 3h },
+    }
+
+    setup.run().cluster.network.traffic.sent
+  })
+
+  expect sent[1] <= 2 * sent[0]
+}
