@@ -114,6 +114,8 @@
   lapse.
 - Once a new ad has been refused for lack of room, new ads wait in line, oldest first, until the
   line is empty. So an ad may be posted with little of its lifetime left.
+- The line offers no more ads at once than the open shards could take. Each counts for `--capacity`
+  ads, or for as many of 500 kB as an empty disk takes outside its reserve, if that's fewer.
 - A shard that has refused a new ad for lack of room takes only moved ones from then on, and is
   sealed early if all the ads that it took are gone. One that refuses a moved ad is sealed at once.
 - A server's `days full` include any time that it was down. One whose disk has less than 1 MB

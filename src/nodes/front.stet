@@ -255,7 +255,7 @@ fn Front.wait_for_room(edit self, ad: Ad) {
 
 // Offering more ads at once than the open shards could take would only bring more refusals.
 fn Front.take_from_waitlist(edit self) {
-  while @active.size < @policy.capacity * @router.open_count()
+  while @active.size < @policy.ads_per_shard() * @router.open_count()
       and @waitlist.pop_oldest() is some(ad) {
     @active.add(ad)
   }

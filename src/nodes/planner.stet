@@ -168,6 +168,12 @@ fn Policy.shards_that_fit(self, load: Load) -> Int? {
   limit.room(:new, load.kilobytes) / (planned_ad_kilobytes * @capacity)
 }
 
+// How many new ads a shard can be expected to take: its capacity, unless a whole disk holds fewer.
+pub fn Policy.ads_per_shard(self) -> Int {
+  limit = @disk else return @capacity
+  min(@capacity, max(limit.room(:new, 0) / planned_ad_kilobytes, 1))
+}
+
 data Candidate { server: NodeId, writes: Int, places: Int }
 
 // Hosts for as many of the wanted shards as fit. If none does, the emptiest server gets one.

@@ -199,3 +199,9 @@ test "filled and aged come before disk, even just after the planner's crash" {
   if each(true, false) { planner.crash() }
   expect planner.report_stopped(3, time, 0, filled)?.cause == cause
 }
+
+test "a shard is expected to take its capacity, or what an empty disk would, but at least one ad" {
+  expect with_disks.ads_per_shard() == 100
+  expect Policy { ..with_disks, capacity: 100_000 }.ads_per_shard() == 300
+  expect Policy { ..with_disks, disk: Disk { megabytes: 200, reserve: 100 } }.ads_per_shard() == 1
+}
