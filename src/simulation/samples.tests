@@ -25,6 +25,25 @@ pub const stormy = Setup {
   quiet_days: 0,
 }
 
+// The command's default options, but with a perfect network and no crashes.
+pub const calm_season = Setup {
+  seed: 1,
+  policy: Policy { servers: 5, capacity: 2000, threshold: 25, period_length: 168h },
+  demand: Demand {
+    days: 90,
+    ads_per_day: 400,
+    surge: 3,
+    ad_lifetime: 504h,
+    edits: 30,
+    sales: 40,
+    renewals: 20,
+    searches_per_day: 24,
+    crashes: 0,
+  },
+  faults: Faults { lost: 0, repeated: 0, late: 0, max_delay: 72h },
+  quiet_days: 0,
+}
+
 // All that happens in the setup's run, with no audit or history to add it up.
 pub fn log_of(setup: Setup) -> List<(Moment, Happening)> {
   var workload = Workload(setup.demand, setup.policy.servers, random.stream(setup.seed, 0))

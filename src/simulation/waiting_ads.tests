@@ -1,0 +1,41 @@
+// Whole runs in which new ads wait for room, and the order in which they're posted.
+import sorted { SortedMap }
+import /src/nodes/ads { Ad, AdId }
+import /src/nodes/disk { Disk }
+import /src/nodes/ids { inbox }
+import /src/nodes/planner { Policy }
+import ./run { Setup }
+import ./samples { calm_season, log_of }
+import ./workload { Demand }
+
+// The unexpired ads that were still waiting when one that came over an hour later was posted.
+fn overtaken(setup: Setup) -> List<AdId> {
+  var waiting = SortedMap<(Moment, AdId), Ad>(), passed = List<AdId>()
+  for (now, happening) in log_of(setup) {
+    match happening {
+      :asked(:post(ad)) => _ = waiting.put((now, ad.id), ad)
+      :told(:stored(_, source, ad)) if source == inbox => {
+        _ = waiting.remove((ad.listed_at, ad.id))
+        while waiting.first()?.value is some(first) and ad.listed_at - first.listed_at > 1h {
+          if now < first.listed_at + first.lifetime { passed.push(first.id) }
+          _ = waiting.pop_first()
+        }
+      }
+      else => {}
+    }
+  }
+
+  passed
+}
+
+test "in a season on small disks, no ad is overtaken" {
+  set_time_limit(120s)
+  policy = Policy { ..calm_season.policy, disk: Disk { megabytes: 3000, reserve: 20 } }
+  expect overtaken(Setup { ..calm_season, policy }).size == 0
+}
+
+test "on one tiny disk, no ad is overtaken" {
+  policy = Policy { ..calm_season.policy, servers: 1, disk: Disk { megabytes: 20, reserve: 10 } }
+  demand = Demand { ..calm_season.demand, days: 60, ads_per_day: 10, surge: 1 }
+  expect overtaken(Setup { ..calm_season, policy, demand }).size == 0
+}
