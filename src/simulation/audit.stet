@@ -8,6 +8,7 @@ import /src/nodes/messages { Event, SearchId }
 import /src/nodes/shard { MoveReason }
 import ./cluster { Happening }
 import ./shortage { Shortage }
+import ./turns { Turns }
 
 // With nothing in its way, a seller's request needs at most an hourly report or plan, and then an
 // hourly retry.
@@ -21,6 +22,7 @@ pub table Breach  | message: Str {
   stray_post      | "it was posted unasked, or not as its seller wrote it"
   ignored         | "its seller's post or change didn't take effect, with nothing in the way"
   turned_away     | "it was turned away, but wasn't an expired ad that was waiting to be posted"
+  jumped_line     | "it was offered while an ad that came over an hour earlier waited for room"
   stored_late     | "it was stored in a shard that had been sealed or dropped"
   no_room         | "it was stored on a server that had no room for it"
   stale_move      | "a move brought back a sold or out-of-date copy"
@@ -59,6 +61,7 @@ data Errand {
 pub type Audit {
   threshold: Int,
   shortage: Shortage?,
+  turns: Turns = Turns(),
   listings: Map<AdId, Ad> = Map(),    // the unsold ads, less some that have expired
   homes: Map<AdId, ShardId> = Map(),  // the shard that last took each ad
   shards: Map<ShardId, ShardRecord> = Map(),
@@ -81,7 +84,7 @@ pub fn Audit.observe(edit self, happening: Happening, now: Moment) {
     :asked(:post(ad)) => @errands.get_or_insert(ad.id, Errand { waiting_since: now }).post = ad
     :asked(:change(ad, _, action)) =>
       @errands.get_or_insert(ad, Errand { waiting_since: now }).changes.push(action)
-    :asked(:search(_)) => {}
+    :asked(:search(_)) | :offered(_, _) | :refusal_heard(_, _, _) => {}
     :held_up(ad) => @restart_wait(ad, now)
     :change_held_up(ad, server) => if @homes.get(ad)?.host == server { @restart_wait(ad, now) }
     :planning_held_up => {
@@ -94,6 +97,10 @@ pub fn Audit.observe(edit self, happening: Happening, now: Moment) {
       @down_until[server] = until
       @calm_since = max(@calm_since, until)
     }
+  }
+
+  if @shortage is not none and @turns.observe(happening, now) is some(ad) {
+    @flag(:jumped_line, ad, now)
   }
 
   @watch_room(happening, now)

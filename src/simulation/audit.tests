@@ -320,3 +320,34 @@ test "a standstill is noticed, though posting resumes or the room runs out after
 test "lack of room never excuses a change" {
   expect breaches_by(4h, no_room() + [(1h, asks_to_sell)], tight) == [:ignored]
 }
+
+// Ad 3 came at 1h, and its offer was refused.
+fn refused(lacks_room: Bool) -> List<(Duration, Happening)> {
+  [
+    (1h, :asked(:post(Ad { ..car(3), listed_at: at(1h), lifetime: 2h }))),
+    (1h, :offered(3, older)),
+    (1h, :refusal_heard(3, older, lacks_room)),
+  ]
+}
+
+fn offering(time: Duration) -> List<(Duration, Happening)> {
+  [(time, :asked(:post(Ad { ..car(4), listed_at: at(time) }))), (time, :offered(4, newer))]
+}
+
+test "no ad may be offered while an unexpired one that came over an hour earlier waits for room" {
+  expect breaches_by(3h, refused(true) + offering(2h + 1ms), roomy) == [:jumped_line]
+  expect breaches_by(3h, refused(true) + offering(each(2h, 3h)), roomy).is_empty()
+  expect breaches_by(3h, refused(false) + offering(2h + 1ms), roomy).is_empty()
+}
+
+test "an ad holds up the others until its offer's answer is overdue, and again once it's refused" {
+  offered = refused(true) + [(2h, Happening.offered(3, newer))]
+  expect breaches_by(3h, offered + offering(2h + 200ms), roomy) == [:jumped_line]
+  expect breaches_by(3h, offered + offering(2h + 201ms), roomy).is_empty()
+
+  // A late copy of the first refusal answers nothing.
+  shard = each(older, newer)
+  log = offered + offering(2h + 1m) + [(2h + 2m, Happening.refusal_heard(3, shard, false))]
+  expect breaches_by(3h, log + [(2h + 3m, :offered(4, newer))], roomy).has(:jumped_line)
+    == (shard == newer)
+}

@@ -3,7 +3,7 @@
 import random { Rng }
 import /src/nodes/ads { AdId }
 import /src/nodes/front { Command, Front }
-import /src/nodes/ids { NodeId, front_end }
+import /src/nodes/ids { NodeId, ShardId, front_end, inbox }
 import /src/nodes/messages { Event, Message, Outbox }
 import /src/nodes/planner { Policy, report_interval }
 import /src/nodes/server { Server }
@@ -24,6 +24,8 @@ pub type Happening =
   | change_held_up(ad: AdId, server: NodeId)  // That server's copy was lost or late.
   | planning_held_up  // A plan or a load report was lost or late.
   | outage(server: NodeId, until: Moment)
+  | offered(ad: AdId, shard: ShardId)  // These two are for new ads, and only with disks.
+  | refusal_heard(ad: AdId, shard: ShardId, lacks_room: Bool)
 
 type Task = outside(Stimulus) | deliver(to: NodeId, message: Message) | retry | sweep(NodeId)
 data Scheduled { at: Moment, order: Int, task: Task }
@@ -34,6 +36,7 @@ pub type Cluster {
   pub readonly servers: Map<NodeId, Server> = Map(),
   pub readonly now: Moment = Moment.epoch(),
   pub readonly crashes: Int = 0,
+  has_disks: Bool,
   down_until: Map<NodeId, Moment> = Map(),
   agenda: Heap<Scheduled> = Heap(),
   scheduled_count: Int = 0,
@@ -42,7 +45,9 @@ pub type Cluster {
 
 pub fn Cluster.new(policy: Policy, faults: Faults, take rng: Rng) -> Cluster {
   first_sweeps = Map.of(policy.server_ids(), id => (id, up_to(edit rng, sweep_interval)))
-  var cluster = Cluster { front: Front(policy), network: Network(faults, rng) }, out = Outbox {}
+  has_disks = policy.disk is not none
+  var cluster = Cluster { front: Front(policy), network: Network(faults, rng), has_disks }
+  var out = Outbox {}
   start = cluster.now
   for id, wait in first_sweeps {
     cluster.servers[id] = Server(id, policy, start, edit out)
@@ -96,7 +101,13 @@ fn Cluster.perform(edit self, task: Task, edit out: Outbox) {
       @crashes += 1
       @log.push((@now, :outage(id, @now + downtime)))
     }
-    :deliver(to, message) if to == front_end => @front.receive(message, @now, edit out)
+    :deliver(to, message) if to == front_end => {
+      if @has_disks and message is :transfer(heard) and heard.signal is :refused {
+        @log.push((@now, :refusal_heard(heard.ad, heard.from, heard.lacks_room)))
+      }
+
+      @front.receive(message, @now, edit out)
+    }
     :deliver(to, message) => if @is_up(to) { @servers[to].receive(message, @now, edit out) }
     :retry => {
       @front.retry(@now, edit out)
@@ -118,6 +129,13 @@ fn Cluster.is_up(self, server: NodeId) -> Bool { @now >= @down_until[server] }
 fn Cluster.dispatch(edit self, take out: Outbox) {
   for event in take out.events { @log.push((@now, :told(event))) }
   for (to, message) in out.messages {
+    if @has_disks
+        and message is :transfer(sent)
+        and sent.from == inbox
+        and sent.signal is :offer(_) {
+      @log.push((@now, :offered(sent.ad, sent.to)))
+    }
+
     delays = @network.transmit()
     for delay in delays { @add_task(@now + delay, :deliver(to, message)) }
     is_prompt = delays.any(delay => delay <= max_normal_delay)

@@ -4,9 +4,13 @@ import /src/nodes/ads { Ad, AdId }
 import /src/nodes/disk { Disk }
 import /src/nodes/ids { inbox }
 import /src/nodes/planner { Policy }
+import /src/nodes/shard { Percent }
+import ./network { Faults }
 import ./run { Setup }
 import ./samples { calm_season, log_of }
 import ./workload { Demand }
+
+type Few = Int where 1 <= it <= 5
 
 // The unexpired ads that were still waiting when one that came over an hour later was posted.
 fn overtaken(setup: Setup) -> List<AdId> {
@@ -38,4 +42,48 @@ test "on one tiny disk, no ad is overtaken" {
   policy = Policy { ..calm_season.policy, servers: 1, disk: Disk { megabytes: 20, reserve: 10 } }
   demand = Demand { ..calm_season.demand, days: 60, ads_per_day: 10, surge: 1 }
   expect overtaken(Setup { ..calm_season, policy, demand }).size == 0
+}
+
+// Many more ads come than fit, and each lasts long enough to see room come back.
+fn crowded(seed: Int, servers: Few, capacity: Int, megabytes: Few, reserve: Percent) -> Setup {
+  disk = Disk { megabytes, reserve }
+  Setup {
+    ..calm_season,
+    seed,
+    policy: Policy { servers, capacity, threshold: 60, period_length: 6h, disk },
+    demand: Demand {
+      ..calm_season.demand,
+      days: 2,
+      ads_per_day: 40,
+      ad_lifetime: 8h,
+      searches_per_day: 0,
+    },
+  }
+}
+
+test "on a perfect network no ad is overtaken, whatever the disks and shards" (
+  seed: Int,
+  servers: Few,
+  size: Few,
+  megabytes: Few,
+  reserve: Percent,
+) {
+  set_time_limit(120s)
+  expect overtaken(crowded(seed, servers, size.pow(3), megabytes, reserve)) == []
+}
+
+test "the audit finds no ad served out of turn, through crashes and on any network" (
+  seed: Int,
+  servers: Few,
+  size: Few,
+  megabytes: Few,
+  crashes: Percent,
+  lost: Percent,
+  late: Percent,
+) {
+  set_time_limit(120s)
+  calm = crowded(seed, servers, size.pow(3), megabytes, reserve: 10)
+  faults = Faults { lost, repeated: 30, late, max_delay: 8h }
+  setup = Setup { ..calm, demand: Demand { ..calm.demand, crashes }, faults }
+  expect setup.run().audit.violations == []
 }
