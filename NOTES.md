@@ -34,6 +34,7 @@
 19. A search never shows an ad that's older than its cutoff.
 20. `--fresh` changes only the ads shown and the `shard reads` line. Posts, moves, drops, messages
     and times stay as they are.
+21. While my ad waits in line for room, no ad that came over an hour later is served ahead of it.
 
 ## Other rules that a user would notice
 - An ad that's live and matches from a search's start to its end has to be shown. One that's posted,
@@ -48,7 +49,8 @@
 - Each time that a server answers a search with its ads, even with none, every shard that it has
   counts once in `shard reads`. That includes a repeated request, and an answer that's lost. Giving
   a mark, or saying that it has forgotten, counts for nothing.
-- Retries don't slow down. Offers and searches are retried every minute until they're answered.
+- Retries don't slow down. Offers and searches are retried every minute until they're answered,
+  except that an unexpired ad's offer isn't repeated ahead of its turn in line.
 - A shard's live share is of all the ads that it ever took, and not of its capacity. The threshold
   is an option, 25% by default.
 - A transfer is unfinished for its source from the offer until it hears the answer, and for its
@@ -112,8 +114,12 @@
 - An ad that doesn't fit goes to another shard, or waits where it is. With `--disk`, a new ad that
   has expired, and has no unanswered offer, is *turned away*: it's never stored, and its changes
   lapse.
-- Once a new ad has been refused for lack of room, new ads wait in line, oldest first, until the
-  line is empty. So an ad may be posted with little of its lifetime left.
+- Once a new ad has been refused for lack of room, new ads wait in line, until one comes while none
+  is waiting and a shard is open. Each minute, at most the oldest hour's worth are offered. So a day
+  of waiting ads takes up to 24 minutes, and an ad may be posted with little of its lifetime left.
+- An ad whose offer is still unanswered a minute after its first repeat no longer holds up the line.
+  If it's then refused, it has its place back, but offers that are already on their way can't be
+  recalled. A server that has answered none of the line's last offers is sent no new ones.
 - The line offers no more ads at once than the open shards could take. Each counts for `--capacity`
   ads, or for as many of 500 kB as an empty disk takes outside its reserve, if that's fewer.
 - A shard that has refused a new ad for lack of room takes only moved ones from then on, and is

@@ -12,6 +12,9 @@ import ./waitlist { Waitlist }
 
 const max_retry_gap = 1h
 
+// Offers that go out together may arrive in any order, so their ads came within this of each other.
+const max_lead = 1h
+
 pub type Command = post(Ad) | change(ad: AdId, lifetime: Duration, action: Action) | search(Query)
 
 // One ad's unconfirmed changes. Only the first is sent, so that they take effect in order.
@@ -24,6 +27,9 @@ pub type Front {
   posts: Map<AdId, Slot> = Map(),  // the inbox
   active: Set<AdId> = Set(),  // Each post is in one of these two. Only the active ones are offered.
   waitlist: Waitlist = Waitlist(),
+  has_line: Bool = false,        // If so, every post that has no offer out is on the waitlist.
+  just_called: List<AdId> = [],  // those that left the waitlist at the last retry
+  silent: Set<NodeId> = Set(),   // They've yet to answer any of the line's last offers.
   backlogs: Map<AdId, Backlog> = Map(),
   held_changes: Map<AdId, List<Change>> = Map(),  // not sent, since no server has these ads
   searches: Map<SearchId, Search> = Map(),
@@ -90,12 +96,14 @@ pub fn Front.submit(edit self, command: Command, now: Moment, edit out: Outbox) 
 
   match command {
     :post(ad) => {
+      // With no open shard it would have to wait, so the line goes on even if it's empty.
+      if @posts.is_empty() and @router.open_count() > 0 { @has_line = false }
       @posts[ad.id] = :live(ad)
-      if @waitlist.is_empty() {
+      if @has_line {
+        @wait_for_room(ad)
+      } else {
         @active.add(ad.id)
         @offer(ad.id, now, edit out)
-      } else {
-        @wait_for_room(ad)
       }
     }
     :change(ad, lifetime, action) => {
@@ -197,13 +205,17 @@ pub fn Front.retry(edit self, now: Moment, edit out: Outbox) {
   claim out.gained_only(old out, (to, sent) => @may_send(to, sent))
 
   @turn_away_expired(now, edit out)
-  @take_from_waitlist()
+  called = @call_from_waitlist(now)
   spec remaining = self
-  for ad in @active.keys() {
+  for ad in called {
     invariant every id: AdId { is_offered(remaining.slot(id), @slot(id), now) }
     invariant out.gained_only(old out, (to, sent) => sent is :transfer(_) and @may_send(to, sent))
 
     @offer(ad, now, edit out)
+  }
+
+  if @has_line {
+    @silent = Set.of(called.filter_map(ad => @slot(ad).reminder()?.0.host))
   }
 
   for search, _ in @searches {
@@ -253,12 +265,34 @@ fn Front.wait_for_room(edit self, ad: Ad) {
   @hold_changes(ad.id)
 }
 
-// Offering more ads at once than the open shards could take would only bring more refusals.
-fn Front.take_from_waitlist(edit self) {
-  while @active.size < @policy.ads_per_shard() * @router.open_count()
-      and @waitlist.pop_oldest() is some(ad) {
-    @active.add(ad)
+fn Front.start_line(edit self) {
+  @has_line = true
+  for id in @active.keys() {
+    if @slot(id) is :live(ad) { @wait_for_room(ad) }
   }
+}
+
+// Returns the ads whose offers go out now, for the first time or again. Those too far behind the
+// head of the line have to wait, unless they've expired and need an answer to be turned away.
+fn Front.call_from_waitlist(edit self, now: Moment) -> List<AdId> {
+  // An offer can overtake its plan even on a perfect network, so its ad holds up the others until
+  // it has been repeated once.
+  unanswered = replace(edit @just_called, []).filter_map(id => @slot(id).ad()?.listed_at)
+  head = @waitlist.oldest() else return @active.keys()
+  latest = min(head.listed_at, unanswered.min() else head.listed_at) + max_lead
+  var called = @active.keys()
+    .filter(id => @slot(id).ad() is some(ad) and (ad.listed_at <= latest or ad.is_expired(now)))
+
+  // Offering more ads at once than the open shards could take would only bring more refusals.
+  if not @router.has_target(except: @silent) { return called }
+  while called.size < @policy.ads_per_shard() * @router.open_count()
+      and @waitlist.pop_oldest(latest) is some(ad) {
+    @active.add(ad)
+    @just_called.push(ad)
+    called.push(ad)
+  }
+
+  called
 }
 
 // Its changes go out with the next retry.
@@ -276,7 +310,7 @@ fn Front.hold_changes(edit self, ad: AdId) {
 
 fn Front.offer(edit self, ad: AdId, now: Moment, edit out: Outbox) {
   edit slot = @posts[ad]
-  if slot is :live(_) and @router.next_target(inbox) is some(target) {
+  if slot is :live(_) and @router.next_target(inbox, except: @silent) is some(target) {
     slot = slot.after(:move_to(target), is_open: false, now)
   }
 
@@ -286,6 +320,7 @@ fn Front.offer(edit self, ad: AdId, now: Moment, edit out: Outbox) {
 fn Front.receive_transfer(edit self, transfer: Transfer, now: Moment, edit out: Outbox) {
   require transfer.to == inbox
 
+  @silent.swap_remove(transfer.from.host)
   if transfer.signal is :refused { @router.avoid(transfer.from) }
   before = @slot(transfer.ad)
   after = before.after(:signal(transfer.from, transfer.signal), is_open: false, now)
@@ -295,8 +330,8 @@ fn Front.receive_transfer(edit self, transfer: Transfer, now: Moment, edit out: 
   // While any ad is waiting for room, one that's refused for any reason takes its turn too.
   match (before, after) {
     (:leaving(ad, _), :moved) => @finish_post(ad, now)
-    (:leaving(ad, _), :live(_)) if transfer.lacks_room or not @waitlist.is_empty() =>
-      @wait_for_room(ad)
+    (:leaving(ad, _), :live(_)) if @has_line => @wait_for_room(ad)
+    (:leaving(_, _), :live(_)) if transfer.lacks_room => @start_line()
     else => {}
   }
 }

@@ -135,3 +135,68 @@ test "an ad that expires on the waitlist is turned away, even if there's room by
   expect front.events_at(101h) == [:turned_away(1), :turned_away(4)]
   expect offered(front.retried(101h + 1m)) == [3, 2]
 }
+
+fn Front.post(edit self, id: AdId, time: Duration) -> List<AdId> {
+  var out = Outbox {}
+  @submit(:post(Ad { ..car(id), listed_at: at(time) }), at(time), edit out)
+  offered(out.messages)
+}
+
+fn Front.hear_from(edit self, from: ShardId, ad: AdId, signal: Signal, time: Duration) {
+  @hear(Transfer { ad, from, to: inbox, signal, lacks_room: signal is :refused }, time)
+}
+
+const other_shard = ShardId { period: 2, number: 2, host: 2 }
+
+// Ads 1 to 3 came two hours apart, and are in line. At 5h, there's a shard on each of the hosts.
+fn with_spaced_line(hosts: List<NodeId>) -> Front {
+  var front = Front(Policy { ..one_disk, disk: Disk { megabytes: 100, reserve: 0 } })
+  var out = Outbox {}
+  _ = front.post(1, 0s)
+  front.hear_from(older, 1, :refused, 1s)
+  for id in [2, 3] { _ = front.post(id, 2h * (id - 1)) }
+  front.receive(:plan(Plan { period: 2, hosts }), at(5h), edit out)
+  front
+}
+
+test "an ad waits for those that came over an hour earlier, though there's room for all" {
+  var front = with_spaced_line([1])
+  for id in 1..=3 {
+    expect offered(front.retried(5h + 1m * id)) == [id]
+    if id == 3 { expect front.post(4, 5h + 3m) == [] }
+    front.hear_from(next_shard, id, :accepted, 5h + 1m * id)
+  }
+
+  expect offered(front.retried(5h + 4m)) == [4]
+  front.hear_from(next_shard, 4, :accepted, 5h + 4m)
+  expect front.post(5, 5h + 4m) == [5]
+}
+
+test "an unanswered offer holds up the line for one repeat, and then only its own server" {
+  var front = with_spaced_line([1, 2])
+  for time in [5h, 5h + 1m] { expect offered(front.retried(time)) == [1] }
+  for id in [2, 3] {
+    messages = front.retried(5h + 1m * id)
+    expect offered(messages) == [1, id] and messages.map(sent => sent.0) == [1, 2]
+    front.hear_from(other_shard, id, :accepted, 5h + 1m * id)
+  }
+}
+
+test "an ad that's refused after it was passed has its place back, even ahead of a repeated offer" {
+  var front = with_spaced_line([1, 2])
+  for minutes in 0..3 { _ = front.retried(5h + 1m * minutes) }
+  front.hear_from(next_shard, 1, :refused, 6h)
+  expect offered(front.retried(6h)) == []
+  expect offered(front.retried(6h + 1m)) == [1]
+}
+
+test "ads that come while no shard is open are lined up, though the last line has all expired" {
+  var front = Front(one_disk), out = Outbox {}
+  _ = front.post(1, 0s)
+  front.hear_from(older, 1, :refused, 1s)
+  expect front.events_at(100h) == [:turned_away(1)]
+
+  for id in [2, 3] { _ = front.post(id, 100h + 2h * id) }
+  front.receive(:plan(Plan { period: 2, hosts: [1] }), at(110h), edit out)
+  expect offered(front.retried(110h)) == [2]
+}

@@ -33,11 +33,19 @@ pub fn Router.avoid(edit self, closed: ShardId) { @open.retain(shard => shard !=
 
 pub fn Router.open_count(self) -> Int { @open.size }
 
-// Takes the open shards in turn. Returns none if the ad has to wait for another period.
-pub fn Router.next_target(edit self, source: ShardId) -> ShardId? {
+pub fn Router.has_target(self, except: Set<NodeId>) -> Bool {
+  @open.any(shard => not except.has(shard.host))
+}
+
+// Takes the open shards in turn, except those on some servers. Returns none if the ad has to wait.
+pub fn Router.next_target(edit self, source: ShardId, except: Set<NodeId> = Set()) -> ShardId? {
   // Ads only move forward, because a shard can't take the same ad twice.
   if @period <= source.period { return none }
-  target = try @open.pop_front()
-  @open.push_back(target)
-  target
+  for _ in 0..@open.size {
+    target = try @open.pop_front()
+    @open.push_back(target)
+    if not except.has(target.host) { return target }
+  }
+
+  none
 }

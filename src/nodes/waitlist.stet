@@ -9,15 +9,17 @@ pub type Waitlist {
 
 pub fn Waitlist.new() -> Waitlist { Waitlist {} }
 
-pub fn Waitlist.is_empty(self) -> Bool { @by_age.is_empty() }
+pub fn Waitlist.oldest(self) -> Ad? { @by_age.first()?.value }
 
 pub fn Waitlist.add(edit self, ad: Ad) {
   _ = @by_age.put((ad.listed_at, ad.id), ad)
   _ = @by_expiry.put((ad.listed_at + ad.lifetime, ad.id), ad)
 }
 
-pub fn Waitlist.pop_oldest(edit self) -> AdId? {
-  ad = try @by_age.first()?.value
+// Returns none if it came after `latest`.
+pub fn Waitlist.pop_oldest(edit self, latest: Moment) -> AdId? {
+  ad = try @oldest()
+  if ad.listed_at > latest { return none }
   @remove(ad)
   ad.id
 }

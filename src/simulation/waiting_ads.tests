@@ -87,3 +87,23 @@ test "the audit finds no ad served out of turn, through crashes and on any netwo
   setup = Setup { ..calm, demand: Demand { ..calm.demand, crashes }, faults }
   expect setup.run().audit.violations == []
 }
+
+// On day 23, the front end hears of a period just before a retry, and its host just after.
+test "no ad is overtaken when its offer has overtaken its plan" {
+  disk = Disk { megabytes: 5, reserve: 10 }
+  setup = Setup {
+    ..calm_season,
+    seed: 456,
+    policy: Policy { servers: 3, capacity: 2000, threshold: 0, period_length: 24h, disk },
+    demand: Demand {
+      ..calm_season.demand,
+      days: 25,
+      ads_per_day: 30,
+      ad_lifetime: 24h,
+      renewals: 0,
+      searches_per_day: 10,
+    },
+  }
+
+  expect overtaken(setup) == []
+}
