@@ -32,6 +32,12 @@ pub type Departures {
   claim @recent.size <= @mark and @mark == @history.size
   claim every at in 0..@recent.size { @recent[at] == @history[@mark - @recent.size + at] }
 
+  // Only age makes it forget, so no crash makes a search start again.
+  claim every method except [trim] { @forgotten() == (old self).forgotten() }
+
+// How many of the oldest departures it no longer has.
+pub spec fn Departures.forgotten(self) -> Int { @mark - @recent.size }
+
 pub fn Departures.new() -> Departures { Departures {} }
 
 pub fn Departures.add(edit self, ad: Ad, now: Moment) {
@@ -43,6 +49,8 @@ pub fn Departures.add(edit self, ad: Ad, now: Moment) {
 }
 
 pub fn Departures.trim(edit self, now: Moment) {
+  claim every at in (old self).forgotten()..@forgotten() { now - @history[at].left_at > 24h }
+
   while @recent.first() is some(oldest) and now - oldest.left_at > departure_memory {
     @recent.pop_front()
   }
@@ -62,6 +70,7 @@ pub spec fn Departures.after(self, mark: Mark) -> [Departure] {
 // The ads that have left since the mark, or none if any have been forgotten. Each is matched as of
 // when it left, because it may have been renewed elsewhere before this copy expired.
 pub fn Departures.since(self, mark: Mark, query: Query) -> List<Ad>? {
+  claim (result is none) == (mark < @forgotten())
   claim if result is some(ads) {
     every ad: Ad { ads.has(ad) == has_match(@after(mark), query, ad) }
   }

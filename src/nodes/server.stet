@@ -68,6 +68,7 @@ pub fn Server.new(id: NodeId, policy: Policy, now: Moment, edit out: Outbox) -> 
 // Loses everything that's kept only in memory.
 pub fn Server.crash(edit self) {
   claim identical(@store, old @store)
+  claim @departures.forgotten() == (old @departures).forgotten()
 
   @router = Router()
   @departures.crash()
@@ -124,8 +125,8 @@ spec fn Server.has_seen(self, ad: Ad, query: Query, since: Mark, now: Moment) ->
 spec fn Server.is_true_answer(self, request: Request, reply: Reply, now: Moment) -> Bool {
   match (request, reply) {
     (:mark, :marked(mark)) => mark == @departures.history.size
-    (:scan(asked, _, _), :forgotten(round, mark)) =>
-      round == asked and mark == @departures.history.size
+    (:scan(asked, _, since), :forgotten(round, mark)) =>
+      round == asked and mark == @departures.history.size and since < @departures.forgotten()
     (:scan(asked, query, since), :found(round, ads)) => round == asked
       and every ad: Ad { ads.has(ad) == @has_seen(ad, query, since, now) }
     else => false
