@@ -35,12 +35,14 @@
 20. `--fresh` changes only the ads shown and the `shard reads` line. Posts, moves, drops, messages
     and times stay as they are.
 21. While my ad waits in line for room, no ad that came over an hour later is served ahead of it.
+22. Crashes and moves never starve a search. On a perfect network, it's answered within a day.
 
 ## Other rules that a user would notice
 - An ad that's live and matches from a search's start to its end has to be shown. One that's posted,
   changed, sold or expires meanwhile may be shown as it was at any moment of the search.
 - A search never gives up, and never gives a partial answer. It waits for a server that's down, and
-  starts again if one has forgotten an ad that left over a day ago.
+  starts again if one has forgotten an ad that left over a day ago. A crash makes a server forget
+  none. If it has to read them back from its disk, it says so, and answers the next retry.
 - `--fresh N` gives each search a cutoff, N days before it began. That stays put however long the
   search takes, and may be before the run began. An ad then matches only if it was submitted or last
   renewed at or after the cutoff. An edit, a move or a wait to be posted doesn't make it newer.
@@ -48,7 +50,7 @@
   that was sealed at the cutoff itself.
 - Each time that a server answers a search with its ads, even with none, every shard that it has
   counts once in `shard reads`. That includes a repeated request, and an answer that's lost. Giving
-  a mark, or saying that it has forgotten, counts for nothing.
+  a mark, or saying that it has crashed or forgotten, counts for nothing.
 - Retries don't slow down. Offers and searches are retried every minute until they're answered,
   except that an unexpired ad's offer isn't repeated ahead of its turn in line.
 - A shard's live share is of all the ads that it ever took, and not of its capacity. The threshold

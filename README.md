@@ -40,7 +40,7 @@ square of its days.
 - **Transfers** take an offer, an acceptance and a release, and the ad can't change in between.
   No record of a sale has to outlive its shard. See [handoff.stet](src/nodes/handoff.stet).
 - **Searches** take a mark from every server and then read them all, including the ads that left
-  since the mark. See [search.stet](src/nodes/search.stet).
+  since the mark. Servers keep those on disk for a day. See [search.stet](src/nodes/search.stet).
 - **Fresh searches.** `--fresh N` gives each search a *cutoff*, N days before it began, and it shows
   only the ads that were submitted or last renewed since then. A server *skips* the shards that were
   sealed before the cutoff, and Totals counts each shard once for each answer. With `--fresh 3`,

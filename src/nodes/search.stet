@@ -14,20 +14,25 @@ const departure_memory = 24h
 // How many ads had ever left a server.
 pub type Mark = Int
 
-pub type Request = mark | scan(round: Int, query: Query, since: Mark)
+pub type Request =
+  | mark
+  | scan(round: Int, query: Query, since: Mark)
+  | rescan(round: Int, query: Query, since: Mark)  // It may read departures back from the disk.
 
 pub type Reply =
   | marked(Mark)
   | found(round: Int, ads: List<Ad>)
+  | crashed(round: Int)  // Only a rescan can have the answer.
   | forgotten(round: Int, fresh: Mark)
 
 pub data Departure { ad: Ad, left_at: Moment }
 
-// A server's side of a search. The mark is on disk, and the ads are only in memory.
+// A server's side of a search. It's all on disk, so a crash costs no search its marks.
 pub type Departures {
   pub readonly mark: Mark = 0,
   pub readonly history: ProofOnly<List<Departure>> = proof_only([]),  // even the forgotten ones
   recent: Deque<Departure> = Deque(),
+  crashed_at: Mark = 0,  // The ads that left before this aren't in memory.
 }
   claim @recent.size <= @mark and @mark == @history.size
   claim every at in 0..@recent.size { @recent[at] == @history[@mark - @recent.size + at] }
@@ -56,7 +61,12 @@ pub fn Departures.trim(edit self, now: Moment) {
   }
 }
 
-pub fn Departures.crash(edit self) { @recent.clear() }
+pub fn Departures.crash(edit self) { @crashed_at = @mark }
+
+// The ads that have left since the mark are remembered, but some are only on disk.
+pub fn Departures.needs_disk(self, mark: Mark) -> Bool {
+  @mark - @recent.size <= mark < @crashed_at
+}
 
 // Whether one of them was of this ad, and it matched when it left.
 pub spec fn has_match(departures: [Departure], query: Query, ad: Ad) -> Bool {
@@ -98,6 +108,7 @@ pub type Search {
   pub readonly round: Int = 0,  // Round 0 collects the marks.
   pub readonly marks: Map<NodeId, Mark> = Map(),
   pub readonly found: Map<AdId, Ad> = Map(),
+  pub readonly crashed: Set<NodeId> = Set(),  // These are sent a rescan.
 }
   claim every id, ad in @found { ad.id == id }
 
@@ -111,7 +122,7 @@ pub fn Search.new(query: Query, servers: [NodeId]) -> Search {
 pub spec fn Search.may_ask(self, server: NodeId, request: Request) -> Bool {
   match request {
     :mark => true
-    :scan(round, query, since) =>
+    :scan(round, query, since) | :rescan(round, query, since) =>
       round == @round and round != 0 and query == @query and @marks.get(server) == since
   }
 }
@@ -120,9 +131,13 @@ pub spec fn Search.may_ask(self, server: NodeId, request: Request) -> Bool {
 pub fn Search.requests(self) -> List<(NodeId, Request)> {
   claim every (server, request) in result { @may_ask(server, request) }
 
-  @waiting_for.map(server => {
-    (server, if @round == 0 { Request.mark } else { Request.scan(@round, @query, @marks[server]) })
-  })
+  @waiting_for.map(server => (server, @request_to(server)))
+}
+
+fn Search.request_to(self, server: NodeId) -> Request {
+  if @round == 0 { return :mark }
+  since = @marks[server]
+  if @crashed.has(server) { :rescan(@round, @query, since) } else { :scan(@round, @query, since) }
 }
 
 pub type Progress = waiting | next_round | finished
@@ -141,6 +156,10 @@ pub fn Search.hear(edit self, server: NodeId, reply: Reply) -> Progress {
       keep_newest(edit @found, ads)
       @waiting_for.swap_remove(server)
       if @waiting_for.is_empty() { :finished } else { :waiting }
+    }
+    :crashed(round) if round == @round => {
+      @crashed.add(server)
+      :waiting
     }
     // Every read has to come after every mark, so a fresh mark means reading everyone again.
     :forgotten(round, fresh) if round == @round => {

@@ -33,6 +33,17 @@ test "after a server has forgotten, answers from the earlier round don't count" 
   expect search.results().is_empty()
 }
 
+test "a server that has crashed is asked again, and the others' answers still count" {
+  var search = marked_search()
+  expect search.hear(2, :crashed(0)) == :waiting
+  expect search.requests() == [(1, :scan(1, any_car, 10)), (2, :scan(1, any_car, 20))]
+
+  _ = search.hear(1, :found(1, [car(1)]))
+  expect search.hear(2, :crashed(1)) == :waiting
+  expect search.requests() == [(2, :rescan(1, any_car, 20))]
+  expect search.hear(2, :found(1, [car(2)])) == :finished and search.results() == [car(1), car(2)]
+}
+
 test "a server knows when it has forgotten a departure" {
   var departures = Departures()
   departures.add(car(1), at(0h))
@@ -43,7 +54,9 @@ test "a server knows when it has forgotten a departure" {
   expect departures.since(0, any_car) is none and departures.since(1, any_car) == [car(2)]
 
   departures.crash()
-  expect departures.since(1, any_car) is none and departures.since(2, any_car)?.size == 0
+  expect departures.since(0, any_car) is none and departures.since(1, any_car) == [car(2)]
+  expect departures.since(2, any_car)?.size == 0
+  expect [0, 1, 2].map(mark => departures.needs_disk(mark)) == [false, true, false]
 }
 
 test "an ad that has left is held to the cutoff by when it was listed, and not by when it left" {

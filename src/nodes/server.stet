@@ -125,9 +125,11 @@ spec fn Server.has_seen(self, ad: Ad, query: Query, since: Mark, now: Moment) ->
 spec fn Server.is_true_answer(self, request: Request, reply: Reply, now: Moment) -> Bool {
   match (request, reply) {
     (:mark, :marked(mark)) => mark == @departures.history.size
-    (:scan(asked, _, since), :forgotten(round, mark)) =>
+    (:scan(asked, _, _), :crashed(round)) => round == asked
+    (:scan(asked, _, since) | :rescan(asked, _, since), :forgotten(round, mark)) =>
       round == asked and mark == @departures.history.size and since < @departures.forgotten()
-    (:scan(asked, query, since), :found(round, ads)) => round == asked
+    (:scan(asked, query, since) | :rescan(asked, query, since), :found(round, ads)) => round
+        == asked
       and every ad: Ad { ads.has(ad) == @has_seen(ad, query, since, now) }
     else => false
   }
@@ -169,7 +171,7 @@ pub fn Server.receive(edit self, message: Message, now: Moment, edit out: Outbox
     :load(load) => @receive_load(load, now, edit out)
     :search_request(search, request) => {
       reply = @answer(request, now)
-      if request is :scan(_, query, _) and reply is :found(_, _) {
+      if request is :scan(_, query, _) | :rescan(_, query, _) and reply is :found(_, _) {
         @note_reads(search, query, edit out)
       }
 
@@ -397,7 +399,15 @@ fn Server.announce_plan(self, edit out: Outbox) {
 fn Server.answer(self, request: Request, now: Moment) -> Reply {
   claim @is_true_answer(request, result, now)
 
-  :scan(round, query, since) = request else return :marked(@departures.mark)
+  match request {
+    :mark => :marked(@departures.mark)
+    // It may be a late copy that nobody is waiting for, so the disk is read only on asking again.
+    :scan(round, _, since) if @departures.needs_disk(since) => :crashed(round)
+    :scan(round, query, since) | :rescan(round, query, since) => @scan(round, query, since, now)
+  }
+}
+
+fn Server.scan(self, round: Int, query: Query, since: Mark, now: Moment) -> Reply {
   departed = @departures.since(since, query) else return :forgotten(round, @departures.mark)
   :found(round, departed + @store.matching(query, now))
 }

@@ -70,7 +70,12 @@ test "a search still finds an ad that left after its mark, though the shard has 
   expect server.answer(:scan(1, any_car, 1), at(4h)) == :found(1, [])
 
   server.crash()
-  expect server.answer(:scan(1, any_car, 0), at(5h)) == :forgotten(1, 1)
+  expect server.answer(:scan(1, any_car, 0), at(5h)) == :crashed(1)
+  expect server.answer(:rescan(1, any_car, 0), at(5h)) == :found(1, [renewed])
+
+  _ = server.swept(28h)
+  request = each(Request.scan(1, any_car, 0), Request.rescan(1, any_car, 0))
+  expect server.answer(request, at(28h)) == :forgotten(1, 1)
 }
 
 // The ad may have been renewed at its target, which the search read before the ad got there.
@@ -111,11 +116,15 @@ test "each answer counts every shard once, even if it's repeated or has no ads" 
   expect server.reads(:scan(1, cars_since(1h), 0)) == [(2, 0)]
 }
 
-test "giving a mark, or having forgotten, reads no shard" {
+test "giving a mark, or having crashed or forgotten, reads no shard" {
   var server = with_ad_leaving()
   _ = server.given(signal(newer, older, :accepted), 3h)
   server.crash()
   expect server.reads(each(Request.mark, Request.scan(1, cars_since(2h), 0))) == []
+  expect server.reads(:rescan(1, cars_since(2h), 0)) == [(0, 1)]
+
+  _ = server.swept(28h)
+  expect server.reads(:rescan(1, cars_since(2h), 0)) == []
 }
 
 // Ad 1 expires at 102h, and has been offered to the newer shard.

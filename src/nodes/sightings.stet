@@ -4,9 +4,9 @@
 // Like custody.stet, on which it builds, it follows one ad. A `Trail` is that ad's world with what
 // the servers record of it, and a `Scene` adds one search, which is the real `Search`. A request or
 // a reply that was ever sent may be delivered at any time, any number of times or never, and a
-// server may say at any time that it has forgotten, which covers a crash. The claims in server.stet
-// and front.stet say that the nodes take only these steps. Both are sound by induction, and the
-// last four proofs say what that gives.
+// server may say at any time that it has crashed or forgotten. The claims in server.stet and
+// front.stet say that the nodes take only these steps. Both are sound by induction, and the last
+// four proofs say what that gives.
 import ./ads { Ad, AdId, Query }
 import ./custody { Step, World, posted }
 import ./ids { NodeId, ShardId, inbox }
@@ -106,14 +106,18 @@ spec fn Trail.sighting(self, shard: ShardId, query: Query, since: Mark) -> Ad? {
 spec fn Trail.is_true_answer(self, server: NodeId, request: Request, reply: Reply) -> Bool {
   match (request, reply) {
     (:mark, :marked(mark)) => mark == @mark(server)
-    (:scan(asked, _, _), :forgotten(round, mark)) => round == asked and mark == @mark(server)
-    (:scan(asked, query, since), :found(round, ads)) => round == asked and every ad: Ad {
-      if ad.id == @id {
-        ads.has(ad) == any shard: ShardId {
-          shard.host == server and @sighting(shard, query, since) == ad
+    (:scan(asked, _, _), :crashed(round)) => round == asked
+    (:scan(asked, _, _) | :rescan(asked, _, _), :forgotten(round, mark)) =>
+      round == asked and mark == @mark(server)
+    (:scan(asked, query, since) | :rescan(asked, query, since), :found(round, ads)) => round
+        == asked
+      and every ad: Ad {
+        if ad.id == @id {
+          ads.has(ad) == any shard: ShardId {
+            shard.host == server and @sighting(shard, query, since) == ad
+          }
         }
       }
-    }
     else => false
   }
 }
@@ -195,16 +199,19 @@ spec fn Scene.is_fresh(self, server: NodeId, mark: Mark) -> Bool {
 }
 
 spec fn Scene.is_request_sound(self, server: NodeId, request: Request) -> Bool {
-  :scan(round, query, since) = request else return true
-  1 <= round <= @search.round
-    and query == @search.query
-    and @is_fresh(server, since)
-    and (round < @search.round or @search.marks.get(server) == since)
+  match request {
+    :mark => true
+    :scan(round, query, since) | :rescan(round, query, since) => 1 <= round <= @search.round
+      and query == @search.query
+      and @is_fresh(server, since)
+      and (round < @search.round or @search.marks.get(server) == since)
+  }
 }
 
 spec fn Scene.is_reply_sound(self, server: NodeId, reply: Reply) -> Bool {
   match reply {
     :marked(mark) | :forgotten(_, mark) => @is_fresh(server, mark)
+    :crashed(_) => true
     :found(round, ads) => 1 <= round <= @search.round
       and every ad in ads { ad.id != @trail.id or @versions.has(ad) }
       and (not @is_owed
