@@ -1,11 +1,12 @@
 import /src/nodes/ads { Action, Ad, AdId }
+import /src/nodes/disk { Disk }
 import /src/nodes/ids { NodeId, ShardId }
 import /src/nodes/messages { Event }
 import /src/nodes/planner { Cause, Opening }
 import /src/nodes/shard { Percent }
 import ./audit { Violation }
 import ./cluster { Happening }
-import ./samples { log_of, stormy }
+import ./samples { calm_season, log_of, stormy }
 
 type Few = Int where 1 <= it <= 5
 
@@ -268,7 +269,12 @@ test "each period goes to the servers that really were quietest, whichever have 
   }
 }
 
-data Tenancy { ads: Map<AdId, Ad> = Map(), taken: Int = 0, sealed_at: Moment? = none }
+data Tenancy {
+  ads: Map<AdId, Ad> = Map(),
+  taken: Int = 0,
+  kilobytes: Int = 0,
+  sealed_at: Moment? = none,
+}
 
 // Which shard has each unsold ad, by a run's events.
 data Tenancies {
@@ -282,9 +288,11 @@ fn Tenancies.observe(edit self, event: Event, now: Moment) {
     :period_opened(opening) => @newest_period = opening.plan.period
     :shard_opened(shard) => @shards[shard] = Tenancy {}
     :shard_sealed(shard) => @shards[shard].sealed_at = now
+    :shard_dropped(shard, _) => @shards.swap_remove(shard)
     :stored(shard, _, ad) => {
       @shards[shard].ads[ad.id] = ad
       @shards[shard].taken += 1
+      @shards[shard].kilobytes += ad.kilobytes
       @homes[ad.id] = shard
     }
     :move_finished(shard, ad, _) => @shards[shard].ads.swap_remove(ad)
@@ -346,6 +354,58 @@ test "on a perfect network, every renewed ad and survivor moves on within a day"
       Map.of(tenancies.due(setup.policy.threshold, now), due => (due, due_since.get(due) else now))
     expect due_since.filter((_, since) => now - since > 24h).keys() == []
   }
+}
+
+// Some shard of the newest period is open, on a server with 1 MB free.
+fn Tenancies.has_room(self, disk: Disk) -> Bool {
+  var used = Map<NodeId, Int>()
+  for shard, tenancy in @shards { used.get_or_insert(shard.host, 0) += tenancy.kilobytes }
+  @shards.any((shard, tenancy) => {
+    shard.period == @newest_period
+      and tenancy.sealed_at is none
+      and 1000 * disk.megabytes - used[shard.host] >= 1000
+  })
+}
+
+// The ads that stayed due for over a day, during which there was room for them at each hour.
+fn left_behind(setup: Setup) -> List<(ShardId, AdId)> {
+  disk = setup.policy.disk else panic("these runs have disks")
+  var tenancies = Tenancies {}, due_since = Map<(ShardId, AdId), Moment>()
+  var next_look = Moment.epoch(), left = Set<(ShardId, AdId)>()
+  for (now, happening) in log_of(setup) {
+    while next_look <= now {
+      due = if tenancies.has_room(disk) {
+        tenancies.due(setup.policy.threshold, next_look)
+      } else {
+        []
+      }
+
+      due_since = Map.of(due, each => (each, due_since.get(each) else next_look))
+      left.extend(due_since.filter((_, since) => next_look - since > 24h).keys())
+      next_look += 1h
+    }
+
+    if happening is :told(event) { tenancies.observe(event, now) }
+  }
+
+  left.keys()
+}
+
+// Every ad is renewed each day and none is sold, so the disks fill up with ads that keep moving.
+const restless = Demand {
+  ..calm_season.demand,
+  days: 30,
+  ads_per_day: 10,
+  ad_lifetime: 24h,
+  renewals: 100,
+  sales: 0,
+}
+
+test "a renewed ad isn't left behind on a full server with a shard for each ad" {
+  set_time_limit(120s)
+  disk = Disk { megabytes: 100, reserve: 10 }
+  policy = Policy { ..calm_season.policy, servers: 1, capacity: 1, disk }
+  expect left_behind(Setup { ..calm_season, policy, demand: restless }).size == 0
 }
 
 // A run whose front end drops every change to an ad whose id is a multiple of `one_in`.
