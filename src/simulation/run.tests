@@ -408,6 +408,21 @@ test "a renewed ad isn't left behind on a full server with a shard for each ad" 
   expect left_behind(Setup { ..calm_season, policy, demand: restless }).size == 0
 }
 
+// Half of each disk is reserved, so moves have room long after the servers are full.
+test "on a perfect network no due ad is left behind, however small the shards and disks" (
+  seed: Int,
+  servers: Few,
+  capacity: Few,
+  size: Few,
+  threshold: Percent,
+) {
+  set_time_limit(120s)
+  disk = Disk { megabytes: 30 * size / servers, reserve: 50 }
+  policy = Policy { servers, capacity, threshold, period_length: 24h, disk }
+  demand = Demand { ..restless, days: 4, ads_per_day: 60, ad_lifetime: 8h, searches_per_day: 0 }
+  expect left_behind(Setup { ..calm_season, seed, policy, demand }) == []
+}
+
 // A run whose front end drops every change to an ad whose id is a multiple of `one_in`.
 fn run_ignoring(setup: Setup, one_in: Int) -> (List<(Moment, Happening)>, List<Violation>) {
   var workload = Workload(setup.demand, setup.policy.servers, random.stream(setup.seed, 0))
