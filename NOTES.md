@@ -85,9 +85,11 @@
 - A period's traffic is all the ads that its shards took, as of each server's last report that
   arrived. So it can be short by the last hour's ads, or by more after an outage.
 - A server's writes are the ads that it took or changed, and a crash doesn't reset their count.
-- Expiry, moves and drops happen in an hourly sweep, though an expired ad leaves searches at once.
-- A move that a full shard refuses is tried at another in the next sweep. An ad can't move within
-  its own period, so one that's due waits for the next.
+- An hourly sweep expires ads, starts moves and drops shards. An expired ad leaves searches at once.
+- A move that a full shard refuses is tried at another in the next sweep. If that fails too, the
+  server tries such ads one at a time, longest waiting first, whenever there's a shard that hasn't
+  refused it. So they usually get to new room before the new ads that are waiting.
+- An ad can't move within its own period, so one that's due waits for the next.
 - Simulated ads last from half to one and a half times `--ad-days`, and one in twenty lasts four
   times that. Each takes 50 to 999 kB. A crash lasts up to four hours. The front end doesn't crash.
 - `--edits`, `--sales` and `--renewals` are chances in each of an ad's lifetimes. `--repeated` is a

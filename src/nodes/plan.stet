@@ -33,14 +33,16 @@ pub fn Router.avoid(edit self, closed: ShardId) { @open.retain(shard => shard !=
 
 pub fn Router.open_count(self) -> Int { @open.size }
 
+// Ads only move forward, because a shard can't take the same ad twice.
+pub fn Router.is_past(self, source: ShardId) -> Bool { @period > source.period }
+
 pub fn Router.has_target(self, except: Set<NodeId>) -> Bool {
   @open.any(shard => not except.has(shard.host))
 }
 
 // Takes the open shards in turn, except those on some servers. Returns none if the ad has to wait.
 pub fn Router.next_target(edit self, source: ShardId, except: Set<NodeId> = Set()) -> ShardId? {
-  // Ads only move forward, because a shard can't take the same ad twice.
-  if @period <= source.period { return none }
+  if not @is_past(source) { return none }
   for _ in 0..@open.size {
     target = try @open.pop_front()
     @open.push_back(target)

@@ -1,5 +1,5 @@
-// The rules that a server follows when a message arrives or one of its two timers fires. The claims
-// on its public methods hold it to the steps that custody.stet allows.
+// The rules that a server follows when a message arrives, just after that, or when one of its two
+// timers fires. The claims on its public methods hold it to the steps that custody.stet allows.
 import ./ads { Ad, AdId, Change, Query }
 import ./handoff { Input, Slot }
 import ./ids { Arrival, NodeId, ShardId, arrival_from, front_end }
@@ -9,6 +9,7 @@ import ./planner { Load, Opening, Planner, Policy, planning_server }
 import ./search { Departure, Departures, Mark, Reply, Request, has_match }
 import ./shard { MoveReason }
 import ./store { Store }
+import ./stragglers { Stragglers }
 
 pub type Server {
   id: NodeId,
@@ -19,6 +20,7 @@ pub type Server {
   open_shards: Set<ShardId> = Set(),  // so that a report needn't go through the sealed ones
   router: Router = Router(),
   departures: Departures = Departures(),
+  stragglers: Stragglers = Stragglers(),
   recent_writes: List<Moment> = [],  // on disk, so that a crash doesn't make it look idle
 }
   claim every id, _ in @store.shards { id.host == @id }
@@ -211,6 +213,7 @@ pub fn Server.sweep(edit self, now: Moment, edit out: Outbox) {
   }
 
   @departures.trim(now)
+  @stragglers.retain((id, ad) => @store.slot(id, ad).holds_ad())
   @report_load(now, edit out)
   @announce_plan(edit out)
 }
@@ -232,6 +235,7 @@ fn Server.start_moves(edit self, id: ShardId, now: Moment, edit out: Outbox) {
   claim is_all_swept(old @store, @store, now)
   claim out.gained_only(old out, (to, sent) => is_routine_or_reminder(@store, to, sent))
 
+  if not @router.is_past(id) { return }
   shard = @store.shards[id]
   due = shard.ads(ad => shard.move_reason(ad) is not none and not shard.transfers.has(ad.id))
   for ad in due {
@@ -239,10 +243,25 @@ fn Server.start_moves(edit self, id: ShardId, now: Moment, edit out: Outbox) {
     invariant @departures.history == old @departures.history
     invariant out.gained_only(old out, (to, sent) => is_routine_or_reminder(@store, to, sent))
 
-    target = @router.next_target(id) else return
-    @apply(id, ad.id, :move_to(target), now, edit out)
-    out.remind(id, ad.id, @store.slot(id, ad.id))
+    @stragglers.note_due(id, ad.id)
+    @start_move(id, ad.id, now, edit out)
   }
+}
+
+// Offers the first straggler again, unless its last offer is unanswered. This follows each message,
+// since a refusal leaves other shards to try, and a plan brings new ones.
+pub fn Server.move_straggler(edit self, now: Moment, edit out: Outbox) {
+  claim is_all_swept(old @store, @store, now)
+  claim out.gained_only(old out, (to, sent) => is_routine_or_reminder(@store, to, sent))
+
+  (id, ad) = @stragglers.first((shard, held) => @store.slot(shard, held).holds_ad()) else return
+  if @store.slot(id, ad) is :live(_) { @start_move(id, ad, now, edit out) }
+}
+
+fn Server.start_move(edit self, id: ShardId, ad: AdId, now: Moment, edit out: Outbox) {
+  target = @router.next_target(id) else return
+  @apply(id, ad, :move_to(target), now, edit out)
+  out.remind(id, ad, @store.slot(id, ad))
 }
 
 fn Server.receive_transfer(edit self, transfer: Transfer, now: Moment, edit out: Outbox) {

@@ -294,3 +294,59 @@ test "a shard that filled the disk is dropped once its ads are gone, though its 
   expect loads(server.swept(99h)) == [(100, false, false)]
   expect loads(server.swept(100h)) == [(0, false, false)] and server.store.shards.is_empty()
 }
+
+// The offers that the server makes once it has heard the message.
+fn Server.offers_after(edit self, message: Message) -> List<(AdId, ShardId)> {
+  var out = Outbox {}
+  @receive(message, at(5h), edit out)
+  @move_straggler(at(5h), edit out)
+  out.messages.filter_map(sent => {
+    :transfer(transfer) = sent.1 else return none
+    if transfer.signal is :offer(_) { some((transfer.ad, transfer.to)) } else { none }
+  })
+}
+
+fn answer_to(ad: AdId, from: ShardId, signal: Signal) -> Message {
+  :transfer(Transfer { ad, from, to: older, signal })
+}
+
+// Ads 1 and 2 were renewed, and the second period's only shard has refused them.
+fn with_two_refused() -> Server {
+  var server = started(1)
+  for id in [1, 2] { server.take_post(car(id), 1h) }
+  _ = server.given(second_plan)
+  for id in [1, 2] {
+    _ = server.given(:change(Change { ad: id, revision: id, action: :renew }), 2h)
+  }
+
+  _ = server.swept(3h)
+  for id in [1, 2] { _ = server.given(answer_to(id, newer, :refused), 3h) }
+  server
+}
+
+const third_plan = Message.plan(Plan { period: 3, hosts: [2] })
+const third = ShardId { period: 3, number: 1, host: 2 }
+
+test "a refused move waits for the next sweep" {
+  var server = with_two_refused()
+  expect server.offers_after(third_plan) == []
+}
+
+test "ads that a second sweep fails to move are offered in turn, as soon as there's a shard" {
+  var server = with_two_refused()
+  _ = server.swept(4h)
+  if each(true, false) { server.crash() }
+  expect server.offers_after(third_plan) == [(1, third)]
+  expect server.offers_after(third_plan) == []
+  expect server.offers_after(answer_to(1, third, :accepted)) == [(2, third)]
+  expect server.offers_after(answer_to(2, third, :refused)) == []
+  expect server.offers_after(:plan(Plan { period: 4, hosts: [2] }))
+    == [(2, ShardId { ..third, period: 4 })]
+}
+
+test "a straggler that's sold gives up its turn" {
+  var server = with_two_refused()
+  _ = server.swept(4h)
+  expect server.offers_after(:change(sale(1))) == []
+  expect server.offers_after(third_plan) == [(2, third)]
+}
