@@ -1,5 +1,5 @@
 #!/bin/sh
-# The built program exits with 3 when its report can't be written.
+# The built program exits with 3 when its report or its help can't be written.
 set -eu
 
 if [ ! -c /dev/full ]; then
@@ -7,7 +7,14 @@ if [ ! -c /dev/full ]; then
   exit 0
 fi
 
-code=0
-"$PROGRAM" --days 1 > /dev/full 2> errors || code=$?
-[ "$code" -eq 3 ]
-grep -q '^classifieds: output was lost: ' errors
+check() {
+  code=0
+  "$PROGRAM" "$@" 2> errors || code=$?
+  [ "$code" -eq 3 ]
+  grep -q '^classifieds: output was lost: ' errors
+}
+
+for arguments in "--days 1" --help -h; do
+  check $arguments > /dev/full
+  check $arguments >&-
+done

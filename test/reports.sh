@@ -53,6 +53,7 @@ check large-capacity --lost 0 --late 0 --repeated 0 --crashes 0 --servers 3 --di
 check tiny-shards --lost 0 --late 0 --repeated 0 --crashes 0 --days 2 --servers 1 --capacity 1 \
   --disk 100 --ads 4 --surge 1 --ad-days 1 --renewals 100 --sales 0
 check help --help
+check help -h
 
 # The owner gave only this input. Its ads wait for room, so its figures depend on the line's rules.
 check fresh-full-disks --days 15 --ads 60 --ad-days 4 --period 3 --servers 2 --capacity 100 \
