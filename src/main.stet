@@ -73,15 +73,22 @@ fn Options.setup(self) -> Setup {
 }
 
 fn main() -> u8 {
-  options = cli.read<Options>("classifieds") catch e { return cli.report(e) }
+  options = cli.read<Options>("classifieds", prints_help: false) catch e {
+    if e.reason is not :help { return cli.report(e) }
+    return print(e.help.map(line => "{line}\n").join(""), exit_code: 0)
+  }
+
   publish(options.setup().run(), options.list_searches, options.list_servers)
 }
 
 // Prints the report, and returns the exit code.
 fn publish(outcome: Outcome, list_searches: Bool, list_servers: Bool) -> u8 {
-  io.write_stdout(report.render(outcome, list_searches, list_servers)) catch e {
-    return io.report(3, "classifieds: output was lost: {e}")
-  }
+  exit_code: u8 = if outcome.audit.violations.is_empty() { 0 } else { 1 }
+  print(report.render(outcome, list_searches, list_servers), exit_code)
+}
 
-  if outcome.audit.violations.is_empty() { 0 } else { 1 }
+// Returns the exit code, or 3 if the text was lost.
+fn print(text: Str, exit_code: u8) -> u8 {
+  io.write_stdout(text) catch e { return io.report(3, "classifieds: output was lost: {e}") }
+  exit_code
 }
