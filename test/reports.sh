@@ -59,6 +59,7 @@ check help -h
 check fresh-full-disks --days 15 --ads 60 --ad-days 4 --period 3 --servers 2 --capacity 100 \
   --renewals 0 --disk 150 --list-servers --fresh 2
 
+# Likewise here, where moves are refused and searches meet crashes.
 "$PROGRAM" --lost 90 > report
-grep -qx 'lapsed        201 edits, 689 renewals, 921 sales' report
-grep -qx 'pending       59 edits, 18 renewals, 173 sales' report
+grep -qx 'lapsed        228 edits, 720 renewals, 924 sales' report
+grep -qx 'pending       70 edits, 15 renewals, 165 sales' report
