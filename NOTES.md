@@ -1,11 +1,7 @@
 # Notes
 
 ## Open questions about the spec
-- **Should a skipped shard still count as skipped when a renewed ad is looked up in it?** It does. A
-  shard that was sealed before the cutoff can hold an ad that was renewed after it, until the ad
-  moves. That's usually within the hour, but can take weeks on full disks. Skipping that ad would
-  break rule 1, so each shard lists such ads, and a search that skips the shard still checks those.
-  `shard reads` goes by the seal alone, as the ticket says, and so leaves those lookups out.
+None.
 
 ## Rules that must always hold
 1. A search shows each live ad that matches, once, even while the ad is moving.

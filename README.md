@@ -27,14 +27,16 @@ square of its days.
 - **Moving.** A shard is *sealed* when it's full or its period ends. An ad that's *renewed* after
   that moves to the newest period. Once the live share is below the threshold the shard has
   *thinned*, and its survivors are *gathered* there too. The report's columns use these words, and
-  its `ads/day` counts moved ads as well as new ones.
+  its `ads/day` counts moved ads as well as new ones. Moves start in an hourly sweep, and an ad that
+  two sweeps have failed to move is tried again as soon as there's a shard for it.
 - **Disks.** `--disk` gives each server that many MB, and `--reserve` keeps a share of it for moves.
   A server is *full* when it has less than 1 MB free outside the reserve. A period gets only the
   shards that fit, and one opens early, for `disk`, when its shards have no room and another server
-  has. A full server fits no shard, even at `--capacity 1`. New ads wait their turn for room, and
-  are *turned away* if they expire first. Any moved ad may use the reserve, renewed or not, so too
-  small a reserve can stop space from coming back for weeks: `--disk 2000` turns 24,333 ads away,
-  but only 4,606 with `--reserve 20`.
+  has. A full server fits no shard, even at `--capacity 1`. Any moved ad may use the reserve,
+  renewed or not, so too small a reserve can stop space from coming back for weeks: `--disk 2000`
+  turns 24,323 ads away, but only 4,462 with `--reserve 20`.
+- **The line.** New ads wait their turn for room, and are *turned away* if they expire first. None
+  is served ahead of one that came over an hour earlier, unless that one's offer is unanswered.
 - **Changes** that haven't taken effect when the run ends are counted in Totals: as *lapsed* if the
   ad has expired by then, and otherwise as *pending*.
 - **Transfers** take an offer, an acceptance and a release, and the ad can't change in between.
@@ -53,6 +55,17 @@ square of its days.
 
 src/nodes/ has the rules for the servers and the front end, which do no I/O. src/simulation/ has the
 network, the sellers and buyers, and the audit. [NOTES.md](NOTES.md) has what the spec left open.
+
+## Limits
+- A sale counts only once it reaches the ad's shard. Until then, buyers still see the ad.
+- An ad that's sold while waiting for room is still posted.
+- Renewing a waiting ad doesn't keep it in line.
+- A shard sealed before the cutoff counts as skipped, even when renewed ads are looked up in it.
+- Dead ads in an open shard don't end its period, so on full disks a long period can stop posting
+  for weeks. `--period 90 --capacity 20000 --disk 3000 --reserve 20` posts nothing for 50 days.
+- An offer can't be recalled. One that went out while an older ad's was unanswered may still be
+  taken after that ad has been refused. This takes a crash, or a lost or late message.
+- On a very bad network, a search that takes over a day may have to start again.
 
 ## What's proved
 These hold for any number of servers and shards, through server crashes and any lost, repeated or
@@ -75,6 +88,8 @@ after a crash, or days on a bad network.
   that was sold before it began.
 - It never shows an ad that's older than its cutoff, and the cutoff stays put. That the cutoff is
   `--fresh` days before the search began is only tested.
+- A server tells a search to start again only if it has forgotten an ad that left since its mark.
+  It forgets only those that left over a day ago, and none in a crash.
 - Skipping old shards hides no ad that matches. That it saves reading is only partly proved: a
   search never calls `Shard.ads`, which reads a whole shard, on one that was sealed before its
   cutoff. The counts in `shard reads` are only tested.
@@ -142,9 +157,13 @@ It sees commands, crashes, offers, refusals and lost messages for itself. For wh
 changed, moved or turned away, and when a shard was sealed or dropped, it has the nodes' word.
 
 ## What's only tested
-- That searches finish, and that all the space comes back.
-- That renewed ads and survivors do move. On a perfect network, each has to within a day of being
-  due, once there's a newer period.
+- That searches finish, and that all the space comes back. On a perfect network, each search has to
+  within a day, however servers crash.
+- That renewed ads and survivors do move. On a perfect network with no crashes, each has to within a
+  day of being due, while a newer shard has room.
+- That on a perfect network with no crashes, no ad is posted while an unexpired one that came over
+  an hour earlier is waiting.
+- That a capacity which no shard comes near brings at most twice the messages of a smaller one.
 - That posting and moving resume once there's room, and that a run goes as it would with no disks
   until they matter.
 - That `--fresh` changes only the ads shown and the `shard reads` line. Whole runs are compared,
