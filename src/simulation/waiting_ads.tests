@@ -107,3 +107,24 @@ test "no ad is overtaken when its offer has overtaken its plan" {
 
   expect overtaken(setup) == []
 }
+
+// On day 14, server 1 is given each period for the room that its sweep has just freed, and a move
+// uses that room before the plan arrives. Meanwhile server 2 has plenty.
+test "posting doesn't stand still while each period goes to a server that has just filled up" {
+  disk = Disk { megabytes: 30, reserve: 10 }
+  setup = Setup {
+    ..calm_season,
+    seed: 13_557,
+    policy: Policy { servers: 2, capacity: 1, threshold: 0, period_length: 720h, disk },
+    demand: Demand {
+      ..calm_season.demand,
+      days: 25,
+      ads_per_day: 100,
+      surge: 1,
+      ad_lifetime: 48h,
+      searches_per_day: 0,
+    },
+  }
+
+  expect setup.run().audit.violations.size == 0
+}
