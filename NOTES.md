@@ -74,7 +74,7 @@ None.
   period opens early for `disk`, unless `filled` or `aged` applies. Likewise for moved ads. While no
   server has room, no period opens for `disk`. This goes by the last reports too, so it waits until
   each host has reported on the period, and a silent server's room doesn't count. A server reports
-  at once when it becomes full, and when its reserve runs out.
+  at once when it becomes full, when its reserve runs out, and when a shard first refuses a new ad.
 - Only server 1 opens periods. While it's down the current shards go on filling, and then ads wait.
   Once it's back, it listens for an hour before it ends a period for its age alone. If one fills or
   runs out of room in that hour, only a server that was already silent before the crash is left out.

@@ -34,7 +34,7 @@ square of its days.
   shards that fit, and one opens early, for `disk`, when its shards have no room and another server
   has. A full server fits no shard, even at `--capacity 1`. Any moved ad may use the reserve,
   renewed or not, so too small a reserve can stop space from coming back for weeks: `--disk 2000`
-  turns 24,323 ads away, but only 4,462 with `--reserve 20`.
+  turns 24,325 ads away, but only 4,458 with `--reserve 20`.
 - **The line.** New ads wait their turn for room, and are *turned away* if they expire first. None
   is served ahead of one that came over an hour earlier, unless that one's offer is unanswered.
 - **Changes** that haven't taken effect when the run ends are counted in Totals: as *lapsed* if the

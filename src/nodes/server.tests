@@ -280,6 +280,13 @@ test "a server reports at once when it becomes full, and again when its reserve 
   expect reports == [[], [(1200, false, true)], [], [(2400, false, false)]]
 }
 
+test "a server that was already full reports at once when a shard first refuses a new ad" {
+  var server = full_server(50)
+  offer = signal(inbox, newer, :offer(car(1)))
+  expect loads(server.given(offer)) == [(900, false, true)]
+  expect loads(server.given(offer)) == []
+}
+
 test "a shard that has refused new ads doesn't count as taking them once there's room again" {
   var server = full_server(0)
   _ = server.given(signal(inbox, newer, :offer(car(1))))

@@ -8,29 +8,27 @@ period  opened  because  ads/day  shards  on servers
      6     6.4  disk         185       1  1
      7     6.7  disk          96       1  1
      8     9.1  disk          33       1  2
-     9     9.1  filled     9,408       1  2
+     9     9.1  filled    10,080       1  2
     10     9.4  disk          58       1  1
-    11     9.6  filled       384       1  2
-    12     9.7  disk           0       1  2
-    13    10.2  filled       158       1  1
-    14    10.2  disk           0       1  1
-    15    10.6  filled       234       1  1
-    16    10.6  disk           0       1  2
-    17    10.8  disk         292       1  1
-    18    11.1  disk          40       1  2
-    19    11.6  disk          53       1  1
-    20    11.7  filled     1,092       1  1
-    21    12.1  filled       218       1  1
-    22    12.2  disk           0       1  2
-    23    12.8  filled       159       1  2
-    24    13.2  filled       201       1  2
-    25    13.2  disk           0       1  1
-    26    13.8  filled       142       1  1
-    27    13.9  disk           0       1  2
-    28    14.0  disk         466       1  1
-    29    14.4  filled       216       1  2
-    30    14.4  disk         549       1  1
-    31    14.5  disk          38       1  2
+    11     9.7  disk         342       1  2
+    12    10.2  filled       164       1  1
+    13    10.2  disk           0       1  1
+    14    10.6  filled       227       1  1
+    15    10.6  disk           0       1  2
+    16    10.8  disk         268       1  1
+    17    11.1  disk          36       1  2
+    18    11.6  disk          67       1  1
+    19    11.7  filled     1,116       1  1
+    20    12.1  filled       228       1  1
+    21    12.2  disk           0       1  2
+    22    12.6  filled       208       1  2
+    23    13.2  filled       145       1  2
+    24    13.2  disk           0       1  1
+    25    13.8  disk         118       1  2
+    26    14.1  disk         183       1  1
+    27    14.3  filled       482       1  2
+    28    14.3  disk         900       1  1
+    29    14.4  disk          34       1  2
 
 Shard lifetimes
 shard  server  opened  sealed  thinned  dropped  lived  ads  renewed  gathered  freed MB
@@ -45,28 +43,26 @@ shard  server  opened  sealed  thinned  dropped  lived  ads  renewed  gathered  
   7.1       1     6.7     9.1     11.6     11.6    4.9   79        0        19        40
   8.1       2     9.1     9.1     12.1     12.2    3.1   98        0        24        49
   9.1       2     9.1     9.4     11.1     11.1    2.0   20        0         4         9
- 10.1       1     9.4     9.6     11.6     11.7    2.3   80        0        19        44
- 11.1       2     9.6     9.7        -      9.7    0.1    0        0         0         0
- 12.1       2     9.7    10.2     12.7     12.8    3.1   86        0        21        48
- 13.1       1    10.2    10.2        -     10.3    0.1    0        0         0         0
- 14.1       1    10.2    10.6     13.2     13.2    3.0   88        0        20        47
- 15.1       1    10.6    10.6        -     10.7    0.1    0        0         0         0
- 16.1       2    10.6    10.8     13.8     13.8    3.2   61        0        13        31
- 17.1       1    10.8    11.1        -        -      -   11        0         0         -
- 18.1       2    11.1    11.6     14.2     14.2    3.1   33        0         8        20
- 19.1       1    11.6    11.7     14.0     14.0    2.4   91        0        22        46
- 20.1       1    11.7    12.2     14.6     14.7    3.0   91        0        22        47
- 21.1       1    12.2    12.2        -     12.3    0.1    0        0         0         0
- 22.1       2    12.2    12.8     14.4     14.5    2.2   90        0        20        45
- 23.1       2    12.8    13.2        -        -      -   84        0         0         -
- 24.1       2    13.2    13.2        -     13.3    0.1    0        0         0         0
- 25.1       1    13.2    13.8        -        -      -   80        0         0         -
- 26.1       1    13.8    13.9        -     13.9    0.1    0        0         0         0
- 27.1       2    13.9    14.0        -        -      -   58        0         0         -
- 28.1       1    14.0    14.4        -        -      -   81        0         0         -
- 29.1       2    14.4    14.4        -        -      -   21        0         0         -
- 30.1       1    14.4    14.5        -        -      -    1        0         0         -
- 31.1       2    14.5       -        -        -      -   57        0         0         -
+ 10.1       1     9.4     9.7     11.6     11.7    2.3   79        0        19        44
+ 11.1       2     9.7    10.2     12.5     12.6    2.9   89        0        22        48
+ 12.1       1    10.2    10.2        -     10.3    0.1    0        0         0         0
+ 13.1       1    10.2    10.6     13.1     13.2    3.0   85        0        21        46
+ 14.1       1    10.6    10.6        -     10.6    0.0    0        0         0         0
+ 15.1       2    10.6    10.8     13.8     13.8    3.2   61        0        13        31
+ 16.1       1    10.8    11.1        -        -      -   10        0         0         -
+ 17.1       2    11.1    11.6     14.2     14.2    3.1   35        0         8        21
+ 18.1       1    11.6    11.7     14.1     14.1    2.5   93        0        23        46
+ 19.1       1    11.7    12.1     14.5     14.6    2.8   95        0        23        48
+ 20.1       1    12.1    12.2        -     12.2    0.0    0        0         0         0
+ 21.1       2    12.2    12.6     14.3     14.4    2.2   87        0        21        45
+ 22.1       2    12.6    13.2        -        -      -   85        0         0         -
+ 23.1       2    13.2    13.2        -     13.2    0.0    0        0         0         0
+ 24.1       1    13.2    13.8        -        -      -   77        0         0         -
+ 25.1       2    13.8    14.1        -        -      -   57        0         0         -
+ 26.1       1    14.1    14.3        -        -      -   80        0         0         -
+ 27.1       2    14.3    14.3        -        -      -   22        0         0         -
+ 28.1       1    14.3    14.4        -        -      -    2        0         0         -
+ 29.1       2    14.4       -        -        -      -   60        0         0         -
 
 Searches and space
 to day  searches  ads shown  live ads  live MB  stored MB  reclaimed MB
@@ -79,33 +75,33 @@ to day  searches  ads shown  live ads  live MB  stored MB  reclaimed MB
      7        24        515       381      203        268            82
      8        24        396       295      157        268            82
      9        24         66       216      116        268            82
-    10        24         47       273      149        280           220
-    11        24         13       243      129        273           322
-    12        24          0       266      138        283           414
-    13        24         20       257      134        281           512
-    14        24         78       228      122        283           590
-    15        24        219       253      134        208           748
+    10        24         48       273      149        280           220
+    11        24         13       242      129        272           322
+    12        24          0       271      140        284           415
+    13        24         27       260      136        281           512
+    14        24         84       226      120        274           589
+    15        24        214       253      134        210           749
 
 Each server
 server  shards  ads  stored MB  peak MB  peak day  days full
-     1      17  878         88      146      12.1        7.6
-     2      16  937        120      149      11.6        7.6
+     1      16  876         87      147      12.1        7.6
+     2      15  943        123      150      11.6        7.8
 
 Totals
-ads           1,479 posted, 0 waiting, 253 live
-turned away   21 ads
-posting time  median 17.4 h, longest 67.0 h
-changes       406 edited, 0 renewed, 513 sold
-lapsed        9 edits, 0 renewals, 6 sales
+ads           1,478 posted, 0 waiting, 253 live
+turned away   22 ads
+posting time  median 17.9 h, longest 66.3 h
+changes       406 edited, 0 renewed, 512 sold
+lapsed        9 edits, 0 renewals, 7 sales
 pending       0 edits, 0 renewals, 0 sales
-moves         0 renewed, 336 gathered
+moves         0 renewed, 341 gathered
 searches      360 answered, 0 waiting
 search time   median 0.3 s, longest 1.7 h
-shard reads   1,703 read, 576 skipped
-shards        33 opened, 25 dropped
+shard reads   1,740 read, 570 skipped
+shards        31 opened, 23 dropped
 shard life    median 3.1 days, longest 6.8 days
-space         748 MB reclaimed of 956 MB written
-messages      15,232 sent, 299 lost, 293 repeated, 306 late
+space         749 MB reclaimed of 959 MB written
+messages      14,976 sent, 297 lost, 288 repeated, 297 late
 crashes       1
 
 Audit: every search, move and drop kept the rules.
