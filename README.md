@@ -148,8 +148,8 @@ An audit keeps its own plain list of ads, and calls none of the nodes' rules.
 - A server may take an ad only with room, by the audit's own count, and only an expired ad that's
   waiting may be turned away. Lack of room excuses a waiting post until it expires, but not if
   posting stands still for three hours while a server has room and nothing else is in the way.
-- While ads wait for room, none may be offered to a shard ahead of an unexpired one that came over an
-  hour earlier, unless that one's offer has gone unanswered for longer than a good network takes.
+- While ads wait for room, none may be offered to a shard ahead of an unexpired one that came over
+  an hour earlier, unless that one's offer has gone unanswered for longer than a good network takes.
 - An ad may move only if it was renewed after the seal, or its shard is sealed and below the
   threshold. A shard may be dropped only with no live ad, and no unfinished move or posting.
 

@@ -46,6 +46,9 @@ pub type Server {
     @departures.history == old @departures.history
   }
 
+  // Only a sweep forgets an ad that left, so no crash makes a search start again.
+  claim every method except [sweep] { @departures.forgotten() == (old @departures).forgotten() }
+
 pub fn Server.new(id: NodeId, policy: Policy, now: Moment, edit out: Outbox) -> Server {
   claim result.id == id
     and result.policy == policy
@@ -70,7 +73,6 @@ pub fn Server.new(id: NodeId, policy: Policy, now: Moment, edit out: Outbox) -> 
 // Loses everything that's kept only in memory.
 pub fn Server.crash(edit self) {
   claim identical(@store, old @store)
-  claim @departures.forgotten() == (old @departures).forgotten()
 
   @router = Router()
   @departures.crash()
@@ -130,9 +132,9 @@ spec fn Server.is_true_answer(self, request: Request, reply: Reply, now: Moment)
     (:scan(asked, _, _), :crashed(round)) => round == asked
     (:scan(asked, _, since) | :rescan(asked, _, since), :forgotten(round, mark)) =>
       round == asked and mark == @departures.history.size and since < @departures.forgotten()
-    (:scan(asked, query, since) | :rescan(asked, query, since), :found(round, ads)) => round
-        == asked
-      and every ad: Ad { ads.has(ad) == @has_seen(ad, query, since, now) }
+    (:scan(asked, query, since) | :rescan(asked, query, since), :found(round, ads)) => {
+      round == asked and every ad: Ad { ads.has(ad) == @has_seen(ad, query, since, now) }
+    }
     else => false
   }
 }
@@ -196,9 +198,14 @@ pub fn Server.retry(self, edit out: Outbox) {
 pub fn Server.sweep(edit self, now: Moment, edit out: Outbox) {
   claim is_all_swept(old @store, @store, now)
   claim out.gained_only(old out, (to, sent) => is_routine_or_reminder(@store, to, sent))
+  claim every at in (old @departures).forgotten()..@departures.forgotten() {
+    now - @departures.history[at].left_at > 24h
+  }
 
   for id in @store.shards.keys() {
     invariant is_all_swept(old @store, @store, now)
+    invariant @departures.forgotten() == (old @departures).forgotten()
+    invariant every shard, _ in @store.shards { shard.host == @id }
     invariant @departures.history == old @departures.history
     invariant out.gained_only(old out, (to, sent) => is_routine_or_reminder(@store, to, sent))
 

@@ -109,15 +109,15 @@ spec fn Trail.is_true_answer(self, server: NodeId, request: Request, reply: Repl
     (:scan(asked, _, _), :crashed(round)) => round == asked
     (:scan(asked, _, _) | :rescan(asked, _, _), :forgotten(round, mark)) =>
       round == asked and mark == @mark(server)
-    (:scan(asked, query, since) | :rescan(asked, query, since), :found(round, ads)) => round
-        == asked
-      and every ad: Ad {
+    (:scan(asked, query, since) | :rescan(asked, query, since), :found(round, ads)) => {
+      round == asked and every ad: Ad {
         if ad.id == @id {
           ads.has(ad) == any shard: ShardId {
             shard.host == server and @sighting(shard, query, since) == ad
           }
         }
       }
+    }
     else => false
   }
 }
