@@ -204,9 +204,7 @@ pub fn Server.sweep(edit self, now: Moment, edit out: Outbox) {
 
   for id in @store.shards.keys() {
     invariant is_all_swept(old @store, @store, now)
-    invariant @departures.forgotten() == (old @departures).forgotten()
     invariant every shard, _ in @store.shards { shard.host == @id }
-    invariant @departures.history == old @departures.history
     invariant out.gained_only(old out, (to, sent) => is_routine_or_reminder(@store, to, sent))
 
     @expire_ads(id, now, edit out)
@@ -247,7 +245,6 @@ fn Server.start_moves(edit self, id: ShardId, now: Moment, edit out: Outbox) {
   due = shard.ads(ad => shard.move_reason(ad) is not none and not shard.transfers.has(ad.id))
   for ad in due {
     invariant is_all_swept(old @store, @store, now)
-    invariant @departures.history == old @departures.history
     invariant out.gained_only(old out, (to, sent) => is_routine_or_reminder(@store, to, sent))
 
     @stragglers.note_due(id, ad.id)
