@@ -120,6 +120,7 @@ None.
 - An ad whose offer is still unanswered a minute after its first repeat no longer holds up the line.
   If it's then refused, it has its place back, but offers that are already on their way can't be
   recalled. A server that has answered none of the line's last offers is sent no new ones.
+- Ads that wait only for a period to open, as when server 1 is down, form no line and keep no order.
 - The line offers no more ads at once than the open shards could take. Each counts for `--capacity`
   ads, or for as many of 500 kB as an empty disk takes outside its reserve, if that's fewer.
 - A shard that has refused a new ad for lack of room takes only moved ones from then on, and is
