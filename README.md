@@ -25,10 +25,10 @@ square of its days.
 - **Opening.** A period ends when its shards are 80% full or `--period` days old. The next gets
   enough shards for the traffic just seen, on the servers with the fewest writes in the last day.
 - **Moving.** A shard is *sealed* when it's full or its period ends. An ad that's *renewed* after
-  that moves to the newest period. Once the live share is below the threshold the shard has
-  *thinned*, and its survivors are *gathered* there too. The report's columns use these words, and
-  its `ads/day` counts moved ads as well as new ones. Moves start in an hourly sweep, and an ad that
-  two sweeps have failed to move is tried again as soon as there's a shard for it.
+  that moves to the newest period. Once the live share is below `--threshold`, 25% by default, the
+  shard has *thinned*, and its survivors are *gathered* there too. The report's columns use these
+  words, and its `ads/day` counts moved ads as well as new ones. Moves start in an hourly sweep, and
+  an ad that two sweeps have failed to move is tried again as soon as there's a shard for it.
 - **Disks.** `--disk` gives each server that many MB, and `--reserve` keeps a share of it for moves.
   A server is *full* when it has less than 1 MB free outside the reserve. A period gets only the
   shards that fit, and one opens early, for `disk`, when its shards have no room and another server
@@ -65,6 +65,7 @@ network, the sellers and buyers, and the audit. [NOTES.md](NOTES.md) has what th
   for weeks. `--period 90 --capacity 20000 --disk 3000 --reserve 20` posts nothing for 50 days.
 - An offer can't be recalled. One that went out while an older ad's was unanswered may still be
   taken after that ad has been refused. This takes a crash, or a lost or late message.
+- Ads that wait only for a period to open, as when server 1 is down, form no line and keep no order.
 - On a very bad network, a search that takes over a day may have to start again.
 
 ## What's proved
