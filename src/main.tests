@@ -36,6 +36,15 @@ test "a number out of range is refused" with scenarios {
   })
 }
 
+test "a value that isn't a number is refused" with scenarios {
+  with_tool(() => {
+    expect run_command("--days soon") == CommandResult {
+      exit_code: 2,
+      stderr: "classifieds: --days has to be an integer (see --help)\n",
+    }
+  })
+}
+
 test "a disk is 1 to 1,000,000 MB, and its reserve 0 to 100%" with scenarios {
   with_tool(() => {
     for size in [0, 1_000_001] {

@@ -52,6 +52,25 @@ check large-capacity --lost 0 --late 0 --repeated 0 --crashes 0 --servers 3 --di
   --reserve 25 --ads 40 --ad-days 3 --period 3 --days 12 --capacity 100000 --list-servers
 check tiny-shards --lost 0 --late 0 --repeated 0 --crashes 0 --days 2 --servers 1 --capacity 1 \
   --disk 100 --ads 4 --surge 1 --ad-days 1 --renewals 100 --sales 0
+
+check turned-away --lost 0 --late 0 --repeated 0 --crashes 0 --days 12 --servers 2 --disk 10 \
+  --reserve 20 --ads 10 --surge 1 --ad-days 3 --period 4 --searches 1 --list-servers
+check line-in-a-storm --days 8 --quiet-days 8 --servers 3 --disk 15 --reserve 20 --ads 20 \
+  --ad-days 2 --period 3 --searches 1 --lost 30 --late 20 --repeated 20 --crashes 60 \
+  --list-servers
+check moves-refused-twice --lost 0 --late 0 --repeated 0 --crashes 0 --days 5 --servers 1 \
+  --capacity 2 --disk 20 --reserve 50 --ads 6 --surge 1 --ad-days 1 --renewals 100 --sales 0 \
+  --searches 1
+check searches-meet-crashes --lost 0 --late 0 --repeated 0 --crashes 100 --days 6 --servers 12 \
+  --capacity 100 --period 1 --threshold 100 --ads 100 --ad-days 2 --searches 48 --fresh 1
+check searches-start-again --days 8 --quiet-days 4 --servers 3 --period 1 --threshold 100 --ads 30 \
+  --ad-days 2 --searches 1 --lost 96 --crashes 0 --list-searches
+check renewals-in-skipped-shards --lost 0 --late 0 --repeated 0 --crashes 0 --days 10 --servers 1 \
+  --disk 20 --reserve 0 --ads 10 --surge 1 --ad-days 2 --period 2 --renewals 100 --sales 0 \
+  --searches 2 --list-searches --fresh 1
+check all-reserve --lost 0 --late 0 --repeated 0 --crashes 0 --days 4 --servers 2 --disk 100 \
+  --reserve 100 --ads 10 --ad-days 1 --searches 1 --list-servers
+
 check help --help
 check help -h
 
