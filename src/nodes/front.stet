@@ -4,16 +4,13 @@
 import ./ads { Action, Ad, AdId, Change, Query }
 import ./handoff { Slot }
 import ./ids { NodeId, inbox }
+import ./line { Line, Posts }
 import ./messages { Message, Outbox, SearchId, Transfer }
 import ./plan { Router }
 import ./planner { Policy }
 import ./search { Reply, Search }
-import ./waitlist { Waitlist }
 
 const max_retry_gap = 1h
-
-// Offers that go out together may arrive in any order, so their ads came within this of each other.
-const max_lead = 1h
 
 pub type Command = post(Ad) | change(ad: AdId, lifetime: Duration, action: Action) | search(Query)
 
@@ -24,14 +21,12 @@ pub type Front {
   policy: Policy,
   servers: List<NodeId>,
   router: Router = Router(),
-  posts: Map<AdId, Slot> = Map(),  // the inbox
-  active: Set<AdId> = Set(),  // Each post is in one of these two. Only the active ones are offered.
-  waitlist: Waitlist = Waitlist(),
-  has_line: Bool = false,        // If so, every post that has no offer out is on the waitlist.
-  just_called: List<AdId> = [],  // those that left the waitlist at the last retry
-  silent: Set<NodeId> = Set(),   // They've yet to answer any of the line's last offers.
+  posts: Posts = Map(),  // the inbox
+  line: Line,
+  // An ad's changes are sent from its backlog, unless no server has the ad to change.
   backlogs: Map<AdId, Backlog> = Map(),
-  held_changes: Map<AdId, List<Change>> = Map(),  // not sent, since no server has these ads
+  held_changes: Map<AdId, List<Change>> = Map(),  // from when an ad waits in line until it's posted
+  turned_away: Set<AdId> = Set(),                 // Their changes are dropped, and so lapse.
   searches: Map<SearchId, Search> = Map(),
   last_revision: Int = 0,
   last_search: SearchId = 0,
@@ -48,7 +43,7 @@ pub fn Front.new(policy: Policy) -> Front {
     result.servers.has(server) == (1 <= server <= policy.servers)
   }
 
-  var front = Front { policy, servers: policy.server_ids() }
+  var front = Front { policy, servers: policy.server_ids(), line: Line(policy.ads_per_shard()) }
   front.router.learn(policy.first_plan())
   front
 }
@@ -96,18 +91,16 @@ pub fn Front.submit(edit self, command: Command, now: Moment, edit out: Outbox) 
 
   match command {
     :post(ad) => {
-      // With no open shard it would have to wait, so the line goes on even if it's empty.
-      if @posts.is_empty() and @router.open_count() > 0 { @has_line = false }
       @posts[ad.id] = :live(ad)
-      if @has_line {
-        @wait_for_room(ad)
-      } else {
-        @active.add(ad.id)
-        @offer(ad.id, now, edit out)
+      match @line.join(ad, @router) {
+        :at_once => @offer(ad.id, now, edit out)
+        :later => @hold_changes(ad.id)
       }
     }
     :change(ad, lifetime, action) => {
       @last_revision += 1
+      if @turned_away.has(ad) { return }
+
       change = Change { ad, revision: @last_revision, action }
       if edit @held_changes.get(ad) is some(held) {
         held.push(change)
@@ -205,7 +198,7 @@ pub fn Front.retry(edit self, now: Moment, edit out: Outbox) {
   claim out.gained_only(old out, (to, sent) => @may_send(to, sent))
 
   @turn_away_expired(now, edit out)
-  called = @call_from_waitlist(now)
+  called = @line.next_turns(@posts, @router, now)
   spec remaining = self
   for ad in called {
     invariant every id: AdId { is_offered(remaining.slot(id), @slot(id), now) }
@@ -214,9 +207,7 @@ pub fn Front.retry(edit self, now: Moment, edit out: Outbox) {
     @offer(ad, now, edit out)
   }
 
-  if @has_line {
-    @silent = Set.of(called.filter_map(ad => @slot(ad).reminder()?.0.host))
-  }
+  @line.note_offers(called, @posts)
 
   for search, _ in @searches {
     invariant out.gained_only(old out, (to, sent) => @may_send(to, sent))
@@ -249,57 +240,12 @@ pub fn Front.turn_away_expired(edit self, now: Moment, edit out: Outbox) {
   }
 
   if @policy.disk is none { return }
-  while @waitlist.pop_expired(now) is some(ad) { @active.add(ad) }
-  for ad in @active.keys() {
+  for ad in @line.call_expired(now) {
     if not (@posts[ad] is :live(waiting) and waiting.is_expired(now)) { continue }
     @posts.swap_remove(ad)
-    @active.swap_remove(ad)
-    @hold_changes(ad)
+    @line.leave(ad)
+    @drop_changes(ad)
     out.note(:turned_away(ad))
-  }
-}
-
-fn Front.wait_for_room(edit self, ad: Ad) {
-  @active.swap_remove(ad.id)
-  @waitlist.add(ad)
-  @hold_changes(ad.id)
-}
-
-fn Front.start_line(edit self) {
-  @has_line = true
-  for id in @active.keys() {
-    if @slot(id) is :live(ad) { @wait_for_room(ad) }
-  }
-}
-
-// Returns the ads whose offers go out now, for the first time or again. Those too far behind the
-// head of the line have to wait, unless they've expired and need an answer to be turned away.
-fn Front.call_from_waitlist(edit self, now: Moment) -> List<AdId> {
-  // An offer can overtake its plan even on a perfect network, so its ad holds up the others until
-  // it has been repeated once.
-  unanswered = replace(edit @just_called, []).filter_map(id => @slot(id).ad()?.listed_at)
-  head = @waitlist.oldest() else return @active.keys()
-  latest = min(head.listed_at, unanswered.min() else head.listed_at) + max_lead
-  var called = @active.keys()
-    .filter(id => @slot(id).ad() is some(ad) and (ad.listed_at <= latest or ad.is_expired(now)))
-
-  // Offering more ads at once than the open shards could take would only bring more refusals.
-  if not @router.has_target(except: @silent) { return called }
-  while called.size < @policy.ads_per_shard() * @router.open_count()
-      and @waitlist.pop_oldest(latest) is some(ad) {
-    @active.add(ad)
-    @just_called.push(ad)
-    called.push(ad)
-  }
-
-  called
-}
-
-// Its changes go out with the next retry.
-fn Front.finish_post(edit self, ad: Ad, now: Moment) {
-  @active.swap_remove(ad.id)
-  if @held_changes.swap_remove(ad.id) is some(changes) and not changes.is_empty() {
-    @backlogs[ad.id] = Backlog { changes, lifetime: ad.lifetime, first_sent_at: now, retry_at: now }
   }
 }
 
@@ -308,9 +254,22 @@ fn Front.hold_changes(edit self, ad: AdId) {
   if @backlogs.swap_remove(ad) is some(backlog) { held.extend(backlog.changes) }
 }
 
+// They go out with the next retry.
+fn Front.release_changes(edit self, ad: Ad, now: Moment) {
+  if @held_changes.swap_remove(ad.id) is some(changes) and not changes.is_empty() {
+    @backlogs[ad.id] = Backlog { changes, lifetime: ad.lifetime, first_sent_at: now, retry_at: now }
+  }
+}
+
+fn Front.drop_changes(edit self, ad: AdId) {
+  @backlogs.swap_remove(ad)
+  @held_changes.swap_remove(ad)
+  @turned_away.add(ad)
+}
+
 fn Front.offer(edit self, ad: AdId, now: Moment, edit out: Outbox) {
   edit slot = @posts[ad]
-  if slot is :live(_) and @router.next_target(inbox, except: @silent) is some(target) {
+  if slot is :live(_) and @router.next_target(inbox, except: @line.silent) is some(target) {
     slot = slot.after(:move_to(target), is_open: false, now)
   }
 
@@ -320,18 +279,23 @@ fn Front.offer(edit self, ad: AdId, now: Moment, edit out: Outbox) {
 fn Front.receive_transfer(edit self, transfer: Transfer, now: Moment, edit out: Outbox) {
   require transfer.to == inbox
 
-  @silent.swap_remove(transfer.from.host)
+  @line.hear_from(transfer.from.host)
   if transfer.signal is :refused { @router.avoid(transfer.from) }
   before = @slot(transfer.ad)
   after = before.after(:signal(transfer.from, transfer.signal), is_open: false, now)
   if after.holds_ad() { @posts[transfer.ad] = after } else { @posts.swap_remove(transfer.ad) }
   out.reply(transfer, after)
 
-  // While any ad is waiting for room, one that's refused for any reason takes its turn too.
   match (before, after) {
-    (:leaving(ad, _), :moved) => @finish_post(ad, now)
-    (:leaving(ad, _), :live(_)) if @has_line => @wait_for_room(ad)
-    (:leaving(_, _), :live(_)) if transfer.lacks_room => @start_line()
+    (:leaving(ad, _), :moved) => {
+      @line.leave(ad.id)
+      @release_changes(ad, now)
+    }
+    (:leaving(ad, _), :live(_)) => {
+      for waiting in @line.note_refusal(ad, transfer.lacks_room, @posts) {
+        @hold_changes(waiting.id)
+      }
+    }
     else => {}
   }
 }

@@ -9,6 +9,8 @@ pub type Waitlist {
 
 pub fn Waitlist.new() -> Waitlist { Waitlist {} }
 
+pub fn Waitlist.is_empty(self) -> Bool { @by_age.is_empty() }
+
 pub fn Waitlist.oldest(self) -> Ad? { @by_age.first()?.value }
 
 pub fn Waitlist.add(edit self, ad: Ad) {
