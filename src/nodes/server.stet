@@ -276,19 +276,14 @@ fn Server.receive_transfer(edit self, transfer: Transfer, now: Moment, edit out:
   if transfer.to.period > @store.period { return }
 
   if transfer.signal is :refused { @router.avoid(transfer.from) }
-  (had_room, took_new) = (@room(), @takes_new(transfer.to))
+  before = @store.intake(transfer.to)
   @apply(transfer.to, transfer.ad, :signal(transfer.from, transfer.signal), now, edit out)
-  has_sealed = @open_shards.has(transfer.to) and not @store.shards[transfer.to].is_open()
-  if has_sealed { @note_seal(transfer.to, edit out) }
-  has_stopped = took_new and not @takes_new(transfer.to)
-  if has_sealed or has_stopped or @room() != had_room { @report_load(now, edit out) }
+  after = @store.intake(transfer.to)
+  if before.shard is not :no_ads and after.shard is :no_ads { @note_seal(transfer.to, edit out) }
+
+  // The planner may have to open another period, and ads shouldn't wait an hour for that.
+  if after != before { @report_load(now, edit out) }
   out.reply(transfer, @store.slot(transfer.to, transfer.ad), @store.is_full_for(transfer.to))
-}
-
-fn Server.room(self) -> (Bool, Bool) { (@store.has_room(:new), @store.has_room(:moved)) }
-
-fn Server.takes_new(self, id: ShardId) -> Bool {
-  @open_shards.has(id) and @store.shards[id].takes(:new)
 }
 
 fn Server.note_seal(edit self, id: ShardId, edit out: Outbox) {

@@ -44,6 +44,22 @@ pub fn Store.new(disk: Disk? = none) -> Store { Store { disk } }
 
 pub fn Store.has_room(self, arrival: Arrival) -> Bool { disk.has_room(@disk, arrival, @kilobytes) }
 
+// Whatever takes new ads takes moved ones too.
+pub type Takes = any_ads | moved_ads | no_ads
+
+// Which ads a shard is still open to, and which its disk has room for. It takes an ad if both do.
+pub data Intake { shard: Takes, disk: Takes }
+
+pub fn Store.intake(self, id: ShardId) -> Intake {
+  room = takes_which(arrival => @has_room(arrival))
+  hosted = @shards.get(id) else return Intake { shard: :no_ads, disk: room }
+  Intake { shard: takes_which(arrival => hosted.takes(arrival)), disk: room }
+}
+
+fn takes_which(takes: fn(Arrival) -> Bool) -> Takes {
+  if takes(:new) { :any_ads } else if takes(:moved) { :moved_ads } else { :no_ads }
+}
+
 // Whether lack of room, now or earlier, keeps new ads out of this shard.
 pub fn Store.is_full_for(self, id: ShardId) -> Bool {
   not @has_room(:new) or (@shards.get(id) is some(shard) and shard.refuses_new)
