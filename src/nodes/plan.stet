@@ -13,19 +13,19 @@ pub type Router { period: Int = 0, open: Deque<ShardId> = Deque() }
 
 pub fn Router.new() -> Router { Router {} }
 
-pub fn Router.learn(edit self, plan: Plan) {
-  if plan.period > @period {
-    self = Router { period: plan.period, open: Deque.of(plan.shards()) }
-  }
-}
+// If every server went through the shards in the same order, one that had fallen behind would meet
+// only those that the others had filled. So each shuffles them. The time is in its seed so that
+// after a crash it doesn't follow its own trail either.
+pub type Order = as_planned | shuffled(server: NodeId, now: Moment)
 
-// A server tries each ad only once an hour. If all went through the shards in the same order, one
-// that had fallen behind would meet only those that the others had filled. The time is in the seed
-// so that after a crash it doesn't follow its own trail either.
-pub fn Router.learn_shuffled(edit self, plan: Plan, server: NodeId, now: Moment) {
+pub fn Router.learn(edit self, plan: Plan, order: Order = :as_planned) {
   if plan.period <= @period { return }
-  var shards = plan.shards(), rng = random.stream(now.ms(), server)
-  rng.shuffle(edit shards)
+  var shards = plan.shards()
+  if order is :shuffled(server, now) {
+    var rng = random.stream(now.ms(), server)
+    rng.shuffle(edit shards)
+  }
+
   self = Router { period: plan.period, open: Deque.of(shards) }
 }
 

@@ -24,10 +24,10 @@ test "each server takes all the shards in turn, in an order of its own that's ne
   plan = Plan { period: 2, hosts: List.filled(20, 1) }
   orders = [(1, 0s), (2, 0s), (1, 1h)].map(((server, time)) => {
     var router = Router()
-    router.learn_shuffled(plan, server, at(time))
+    router.learn(plan, :shuffled(server, at(time)))
     List.filled_by(20, _ => {
       // Hearing the plan again doesn't start the turns again.
-      router.learn_shuffled(plan, server, at(2h))
+      router.learn(plan, :shuffled(server, at(2h)))
       router.next_target(inbox) else panic("no shard has refused")
     })
   })

@@ -369,7 +369,7 @@ fn Server.follow(edit self, plan: Plan, now: Moment, edit out: Outbox) {
   claim every id: ShardId, ad: AdId { @store.slot(id, ad) == (old @store).slot(id, ad) }
   claim out.messages == old out.messages
 
-  @router.learn_shuffled(plan, @id, now)
+  @router.learn(plan, :shuffled(@id, now))
   if plan.period <= @store.period { return }
 
   for id in @store.shards.keys() {
