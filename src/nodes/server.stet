@@ -1,5 +1,5 @@
-// The rules that a server follows when a message arrives, just after that, or when one of its two
-// timers fires. The claims on its public methods hold it to the steps that custody.stet allows.
+// The rules that a server follows when a message arrives, or when one of its two timers fires. The
+// claims on its public methods hold it to the steps that custody.stet allows.
 import ./ads { Ad, AdId, Change, Query }
 import ./handoff { Input, Slot }
 import ./ids { Arrival, NodeId, ShardId, arrival_from, front_end }
@@ -42,7 +42,7 @@ pub type Server {
     }
   }
 
-  claim every method except [receive, receive_transfer, apply] {
+  claim every method except [receive, respond, receive_transfer, apply] {
     @departures.history == old @departures.history
   }
 
@@ -109,14 +109,6 @@ spec fn is_routine_or_reminder(store: Store, to: NodeId, message: Message) -> Bo
     or (message is :transfer(sent) and sent.is_reminder(to, store.slot(sent.from, sent.ad)))
 }
 
-// It comes from the slot that has just heard the signal, in a shard whose period has begun here.
-spec fn Server.is_own_reply(self, heard: Transfer, to: NodeId, message: Message) -> Bool {
-  heard.to.host == @id
-    and heard.to.period <= @store.period
-    and message is :transfer(sent)
-    and sent.is_reply(to, heard, @store.slot(heard.to, heard.ad))
-}
-
 // The departure that's owed when a slot changes.
 spec fn departed(before: Slot, after: Slot, now: Moment) -> [Departure] {
   if before is :leaving(ad, _) and after is :moved { [Departure { ad, left_at: now }] } else { [] }
@@ -139,34 +131,69 @@ spec fn Server.is_true_answer(self, request: Request, reply: Reply, now: Moment)
   }
 }
 
-pub fn Server.receive(edit self, message: Message, now: Moment, edit out: Outbox) {
-  claim every id: ShardId, ad: AdId {
-    @store.slot(id, ad) == slot_after(old @store, id, ad, message, now)
-  }
-
-  claim out.gained_only(old out, (to, sent) => match message {
-    :transfer(heard) => sent.is_routine() or @is_own_reply(heard, to, sent)
+// What it may send in response to a message. `self` is the server as the message found it.
+spec fn Server.may_respond(self, message: Message, to: NodeId, sent: Message, now: Moment) -> Bool {
+  match message {
+    :transfer(heard) => sent.is_routine()
+      or (heard.to.host == @id
+        and heard.to.period <= @store.period
+        and sent is :transfer(reply)
+        and reply.is_reply(to, heard, slot_after(@store, heard.to, heard.ad, message, now)))
     :search_request(asked, request) => sent is :search_reply(search, server, reply)
       and (search, server) == (asked, @id)
       and @is_true_answer(request, reply, now)
     else => sent.is_routine()
-  })
+  }
+}
 
-  // A shard that refuses an ad has closed to its sender, even if it was only for lack of room.
-  claim if message is :transfer(heard)
+// A shard that refuses an ad has closed to its sender, even if it was only for lack of room.
+spec fn is_closed_if_refused(store: Store, message: Message) -> Bool {
+  if message is :transfer(heard)
       and heard.signal is :offer(_)
-      and heard.to.period <= @store.period
-      and @store.slot(heard.to, heard.ad) is :vacant {
-    @store.is_closed_to(heard.to, arrival_from(heard.from))
+      and heard.to.period <= store.period
+      and store.slot(heard.to, heard.ad) is :vacant {
+    store.is_closed_to(heard.to, arrival_from(heard.from))
+  } else {
+    true
+  }
+}
+
+// Each ad that leaves is recorded, and nothing else is.
+spec fn departed_by(message: Message, before: Store, after: Store, now: Moment) -> [Departure] {
+  :transfer(heard) = message else return []
+  departed(before.slot(heard.to, heard.ad), after.slot(heard.to, heard.ad), now)
+}
+
+// Any message may let a straggler move, since a refusal leaves other shards to try, a plan brings
+// new ones, and a move or a sale ends the turn of the one ahead.
+pub fn Server.receive(edit self, message: Message, now: Moment, edit out: Outbox) {
+  // These say of its two steps together what their own claims say of each.
+  claim every id: ShardId, ad: AdId {
+    responded = slot_after(old @store, id, ad, message, now)
+    is_swept(responded, @store.slot(id, ad), @store.is_closed(id), now)
   }
 
-  // Each ad that leaves is recorded, and nothing else is.
+  claim out.gained_only(old out, (to, sent) => {
+    (old self).may_respond(message, to, sent, now) or is_routine_or_reminder(@store, to, sent)
+  })
+
+  claim is_closed_if_refused(@store, message)
   claim @departures.history
-    == old @departures.history + match message {
-      :transfer(heard) =>
-        departed((old @store).slot(heard.to, heard.ad), @store.slot(heard.to, heard.ad), now)
-      else => []
-    }
+    == old @departures.history + departed_by(message, old @store, @store, now)
+
+  @respond(message, now, edit out)
+  @move_straggler(now, edit out)
+}
+
+fn Server.respond(edit self, message: Message, now: Moment, edit out: Outbox) {
+  claim every id: ShardId, ad: AdId {
+    @store.slot(id, ad) == slot_after(old @store, id, ad, message, now)
+  }
+
+  claim out.gained_only(old out, (to, sent) => (old self).may_respond(message, to, sent, now))
+  claim is_closed_if_refused(@store, message)
+  claim @departures.history
+    == old @departures.history + departed_by(message, old @store, @store, now)
 
   match message {
     :transfer(transfer) => @receive_transfer(transfer, now, edit out)
@@ -252,9 +279,8 @@ fn Server.start_moves(edit self, id: ShardId, now: Moment, edit out: Outbox) {
   }
 }
 
-// Offers the first straggler again, unless its last offer is unanswered. This follows each message,
-// since a refusal leaves other shards to try, and a plan brings new ones.
-pub fn Server.move_straggler(edit self, now: Moment, edit out: Outbox) {
+// Offers the first straggler again, unless its last offer is unanswered.
+fn Server.move_straggler(edit self, now: Moment, edit out: Outbox) {
   claim is_all_swept(old @store, @store, now)
   claim out.gained_only(old out, (to, sent) => is_routine_or_reminder(@store, to, sent))
 

@@ -306,7 +306,6 @@ test "a shard that filled the disk is dropped once its ads are gone, though its 
 fn Server.offers_after(edit self, message: Message) -> List<(AdId, ShardId)> {
   var out = Outbox {}
   @receive(message, at(5h), edit out)
-  @move_straggler(at(5h), edit out)
   out.messages.filter_map(sent => {
     :transfer(transfer) = sent.1 else return none
     if transfer.signal is :offer(_) { some((transfer.ad, transfer.to)) } else { none }

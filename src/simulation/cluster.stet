@@ -108,11 +108,7 @@ fn Cluster.perform(edit self, task: Task, edit out: Outbox) {
 
       @front.receive(message, @now, edit out)
     }
-    :deliver(to, message) => if @is_up(to) {
-      edit server = @servers[to]
-      server.receive(message, @now, edit out)
-      server.move_straggler(@now, edit out)
-    }
+    :deliver(to, message) => if @is_up(to) { @servers[to].receive(message, @now, edit out) }
     :retry => {
       @front.retry(@now, edit out)
       for id, server in @servers {
