@@ -1,6 +1,7 @@
 // Values that the nodes' tests share.
 import ./ads { Ad, AdId, Change, Query }
 import ./ids { ShardId }
+import ./search { Mark, Request, Scan }
 
 pub const any_car = Query { category: :cars, max_price: 1_000_000 }
 pub const older = ShardId { period: 1, number: 1, host: 1 }
@@ -15,3 +16,12 @@ pub fn car(id: AdId) -> Ad {
 }
 
 pub fn sale(ad: AdId) -> Change { Change { ad, revision: 9, action: :sell } }
+
+pub fn first_ask(round: Int, query: Query, since: Mark) -> Request {
+  :scan(Scan { round, query, since })
+}
+
+// A scan for a server that has said that it crashed.
+pub fn second_ask(round: Int, query: Query, since: Mark) -> Request {
+  :scan(Scan { round, query, since, may_read_disk: true })
+}

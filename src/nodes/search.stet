@@ -5,6 +5,12 @@
 // answers with the ads that it holds, and those that have left it since its mark. Between the last
 // mark and the first read every live ad was on some server, so that server reports it.
 // sightings.stet proves this.
+//
+// A server keeps its marks and departures on disk, so a crash never makes a search start again. But
+// after one, the earlier departures are no longer in memory, and a scan that needs them may be just
+// a late copy that nobody is waiting for. So the server doesn't read them back at once. It replies
+// that it has crashed, and a search that's still waiting asks again at its next retry, with
+// `may_read_disk`. The round goes on, and the other servers' answers still count.
 import ./ads { Ad, AdId, Query }
 import ./ids { NodeId }
 
@@ -14,25 +20,23 @@ const departure_memory = 24h
 // How many ads had ever left a server.
 pub type Mark = Int
 
-pub type Request =
-  | mark
-  | scan(round: Int, query: Query, since: Mark)
-  | rescan(round: Int, query: Query, since: Mark)  // It may read departures back from the disk.
+pub data Scan { round: Int, query: Query, since: Mark, may_read_disk: Bool = false }
+pub type Request = mark | scan(Scan)
 
 pub type Reply =
   | marked(Mark)
   | found(round: Int, ads: List<Ad>)
-  | crashed(round: Int)  // Only a rescan can have the answer.
+  | crashed(round: Int)
   | forgotten(round: Int, fresh: Mark)
 
 pub data Departure { ad: Ad, left_at: Moment }
 
-// A server's side of a search. It's all on disk, so a crash costs no search its marks.
+// A server's side of a search.
 pub type Departures {
   pub readonly mark: Mark = 0,
   pub readonly history: ProofOnly<List<Departure>> = proof_only([]),  // even the forgotten ones
   recent: Deque<Departure> = Deque(),
-  crashed_at: Mark = 0,  // The ads that left before this aren't in memory.
+  crashed_at: Mark = 0,  // its mark at the last crash
 }
   claim @recent.size <= @mark and @mark == @history.size
   claim every at in 0..@recent.size { @recent[at] == @history[@mark - @recent.size + at] }
@@ -63,7 +67,6 @@ pub fn Departures.trim(edit self, now: Moment) {
 
 pub fn Departures.crash(edit self) { @crashed_at = @mark }
 
-// The ads that have left since the mark are remembered, but some are only on disk.
 pub fn Departures.needs_disk(self, mark: Mark) -> Bool {
   @mark - @recent.size <= mark < @crashed_at
 }
@@ -108,7 +111,7 @@ pub type Search {
   pub readonly round: Int = 0,  // Round 0 collects the marks.
   pub readonly marks: Map<NodeId, Mark> = Map(),
   pub readonly found: Map<AdId, Ad> = Map(),
-  pub readonly crashed: Set<NodeId> = Set(),  // These are sent a rescan.
+  pub readonly crashed: Set<NodeId> = Set(),  // those that have said so
 }
   claim every id, ad in @found { ad.id == id }
 
@@ -122,8 +125,10 @@ pub fn Search.new(query: Query, servers: [NodeId]) -> Search {
 pub spec fn Search.may_ask(self, server: NodeId, request: Request) -> Bool {
   match request {
     :mark => true
-    :scan(round, query, since) | :rescan(round, query, since) =>
-      round == @round and round != 0 and query == @query and @marks.get(server) == since
+    :scan(scan) => scan.round == @round
+      and scan.round != 0
+      and scan.query == @query
+      and @marks.get(server) == scan.since
   }
 }
 
@@ -136,8 +141,8 @@ pub fn Search.requests(self) -> List<(NodeId, Request)> {
 
 fn Search.request_to(self, server: NodeId) -> Request {
   if @round == 0 { return :mark }
-  since = @marks[server]
-  if @crashed.has(server) { :rescan(@round, @query, since) } else { :scan(@round, @query, since) }
+  may_read_disk = @crashed.has(server)
+  :scan(Scan { round: @round, query: @query, since: @marks[server], may_read_disk })
 }
 
 pub type Progress = waiting | next_round | finished

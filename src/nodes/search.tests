@@ -1,4 +1,4 @@
-import ./samples { any_car, at, car, cars_since }
+import ./samples { any_car, at, car, cars_since, first_ask, second_ask }
 
 fn marked_search() -> Search {
   var search = Search(any_car, [1, 2])
@@ -12,7 +12,7 @@ test "nobody is read until everybody has given a mark" {
   expect search.hear(1, :marked(10)) == :waiting and search.hear(1, :marked(11)) == :waiting
   expect search.requests() == [(2, :mark)]
   expect search.hear(2, :marked(20)) == :next_round
-  expect search.requests() == [(1, :scan(1, any_car, 10)), (2, :scan(1, any_car, 20))]
+  expect search.requests() == [(1, first_ask(1, any_car, 10)), (2, first_ask(1, any_car, 20))]
 }
 
 test "an ad that two servers report is shown once, as last edited" {
@@ -29,18 +29,18 @@ test "after a server has forgotten, answers from the earlier round don't count" 
   _ = search.hear(1, :found(1, [car(1)]))
   expect search.hear(2, :forgotten(1, 25)) == :next_round
   expect search.hear(1, :found(1, [car(1)])) == :waiting
-  expect search.requests() == [(1, :scan(2, any_car, 10)), (2, :scan(2, any_car, 25))]
+  expect search.requests() == [(1, first_ask(2, any_car, 10)), (2, first_ask(2, any_car, 25))]
   expect search.results().is_empty()
 }
 
 test "a server that has crashed is asked again, and the others' answers still count" {
   var search = marked_search()
   expect search.hear(2, :crashed(0)) == :waiting
-  expect search.requests() == [(1, :scan(1, any_car, 10)), (2, :scan(1, any_car, 20))]
+  expect search.requests() == [(1, first_ask(1, any_car, 10)), (2, first_ask(1, any_car, 20))]
 
   _ = search.hear(1, :found(1, [car(1)]))
   expect search.hear(2, :crashed(1)) == :waiting
-  expect search.requests() == [(2, :rescan(1, any_car, 20))]
+  expect search.requests() == [(2, second_ask(1, any_car, 20))]
   expect search.hear(2, :found(1, [car(2)])) == :finished and search.results() == [car(1), car(2)]
 }
 

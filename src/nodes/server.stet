@@ -6,7 +6,7 @@ import ./ids { Arrival, NodeId, ShardId, arrival_from, front_end }
 import ./messages { Message, Outbox, SearchId, Transfer }
 import ./plan { Plan, Router }
 import ./planner { Load, Opening, Planner, Policy, planning_server }
-import ./search { Departure, Departures, Mark, Reply, Request, has_match }
+import ./search { Departure, Departures, Mark, Reply, Request, Scan, has_match }
 import ./shard { MoveReason }
 import ./store { Store }
 import ./stragglers { Stragglers }
@@ -121,11 +121,13 @@ spec fn Server.has_seen(self, ad: Ad, query: Query, since: Mark, now: Moment) ->
 spec fn Server.is_true_answer(self, request: Request, reply: Reply, now: Moment) -> Bool {
   match (request, reply) {
     (:mark, :marked(mark)) => mark == @departures.history.size
-    (:scan(asked, _, _), :crashed(round)) => round == asked
-    (:scan(asked, _, since) | :rescan(asked, _, since), :forgotten(round, mark)) =>
-      round == asked and mark == @departures.history.size and since < @departures.forgotten()
-    (:scan(asked, query, since) | :rescan(asked, query, since), :found(round, ads)) => {
-      round == asked and every ad: Ad { ads.has(ad) == @has_seen(ad, query, since, now) }
+    (:scan(scan), :crashed(round)) => round == scan.round and not scan.may_read_disk
+    (:scan(scan), :forgotten(round, mark)) => round == scan.round
+      and mark == @departures.history.size
+      and scan.since < @departures.forgotten()
+    (:scan(scan), :found(round, ads)) => {
+      round == scan.round
+        and every ad: Ad { ads.has(ad) == @has_seen(ad, scan.query, scan.since, now) }
     }
     else => false
   }
@@ -202,8 +204,8 @@ fn Server.respond(edit self, message: Message, now: Moment, edit out: Outbox) {
     :load(load) => @receive_load(load, now, edit out)
     :search_request(search, request) => {
       reply = @answer(request, now)
-      if request is :scan(_, query, _) | :rescan(_, query, _) and reply is :found(_, _) {
-        @note_reads(search, query, edit out)
+      if request is :scan(scan) and reply is :found(_, _) {
+        @note_reads(search, scan.query, edit out)
       }
 
       out.send(front_end, :search_reply(search, @id, reply))
@@ -450,15 +452,15 @@ fn Server.answer(self, request: Request, now: Moment) -> Reply {
 
   match request {
     :mark => :marked(@departures.mark)
-    // It may be a late copy that nobody is waiting for, so the disk is read only on asking again.
-    :scan(round, _, since) if @departures.needs_disk(since) => :crashed(round)
-    :scan(round, query, since) | :rescan(round, query, since) => @scan(round, query, since, now)
+    :scan(scan) => @answer_scan(scan, now)
   }
 }
 
-fn Server.scan(self, round: Int, query: Query, since: Mark, now: Moment) -> Reply {
-  departed = @departures.since(since, query) else return :forgotten(round, @departures.mark)
-  :found(round, departed + @store.matching(query, now))
+fn Server.answer_scan(self, scan: Scan, now: Moment) -> Reply {
+  if @departures.needs_disk(scan.since) and not scan.may_read_disk { return :crashed(scan.round) }
+  departed =
+    @departures.since(scan.since, scan.query) else return :forgotten(scan.round, @departures.mark)
+  :found(scan.round, departed + @store.matching(scan.query, now))
 }
 
 fn Server.note_reads(self, search: SearchId, query: Query, edit out: Outbox) {

@@ -1,7 +1,7 @@
 import ./disk { Disk }
 import ./handoff { Signal }
 import ./ids { inbox }
-import ./samples { any_car, at, car, cars_since, newer, older, sale }
+import ./samples { any_car, at, car, cars_since, first_ask, newer, older, sale, second_ask }
 import ./shard { Percent }
 
 const policy = Policy { servers: 2, capacity: 10, threshold: 25, period_length: 96h }
@@ -66,15 +66,15 @@ test "a search still finds an ad that left after its mark, though the shard has 
   expect server.given(signal(newer, older, :accepted), 3h) == [signal(older, newer, :released)]
   _ = server.swept(4h)
   expect server.store.shards.is_empty()
-  expect server.answer(:scan(1, any_car, 0), at(4h)) == :found(1, [renewed])
-  expect server.answer(:scan(1, any_car, 1), at(4h)) == :found(1, [])
+  expect server.answer(first_ask(1, any_car, 0), at(4h)) == :found(1, [renewed])
+  expect server.answer(first_ask(1, any_car, 1), at(4h)) == :found(1, [])
 
   server.crash()
-  expect server.answer(:scan(1, any_car, 0), at(5h)) == :crashed(1)
-  expect server.answer(:rescan(1, any_car, 0), at(5h)) == :found(1, [renewed])
+  expect server.answer(first_ask(1, any_car, 0), at(5h)) == :crashed(1)
+  expect server.answer(second_ask(1, any_car, 0), at(5h)) == :found(1, [renewed])
 
   _ = server.swept(28h)
-  request = each(Request.scan(1, any_car, 0), Request.rescan(1, any_car, 0))
+  request = each(first_ask(1, any_car, 0), second_ask(1, any_car, 0))
   expect server.answer(request, at(28h)) == :forgotten(1, 1)
 }
 
@@ -83,20 +83,20 @@ test "a search still finds an ad that left after its mark, though that copy has 
   var server = with_ad_leaving()
   renewed = Ad { ..car(1), listed_at: at(2h), revision: 1 }
   _ = server.given(signal(newer, older, :accepted), 102h - 1ms)
-  expect server.answer(:scan(1, any_car, 0), at(103h)) == :found(1, [renewed])
+  expect server.answer(first_ask(1, any_car, 0), at(103h)) == :found(1, [renewed])
 }
 
 test "an ad that expired before it left isn't found" {
   var server = with_ad_leaving()
   _ = server.given(signal(newer, older, :accepted), 102h)
-  expect server.answer(:scan(1, any_car, 0), at(103h)) == :found(1, [])
+  expect server.answer(first_ask(1, any_car, 0), at(103h)) == :found(1, [])
 }
 
 test "a crash doesn't hide a renewed ad that has yet to leave a skipped shard" {
   var server = with_ad_leaving()
   server.crash()
   renewed = Ad { ..car(1), listed_at: at(2h), revision: 1 }
-  expect server.answer(:scan(1, cars_since(2h), 0), at(50h)) == :found(1, [renewed])
+  expect server.answer(first_ask(1, cars_since(2h), 0), at(50h)) == :found(1, [renewed])
 }
 
 // The shards read and skipped, for each count that the request gives rise to.
@@ -112,19 +112,22 @@ fn Server.reads(edit self, request: Request) -> List<(Int, Int)> {
 test "each answer counts every shard once, even if it's repeated or has no ads" {
   var server = started(2)
   _ = server.given(second_plan)
-  for _ in 0..2 { expect server.reads(:scan(1, cars_since(2h), 0)) == [(1, 1)] }
-  expect server.reads(:scan(1, cars_since(1h), 0)) == [(2, 0)]
+  for _ in 0..2 {
+    expect server.reads(first_ask(1, cars_since(2h), 0)) == [(1, 1)]
+  }
+
+  expect server.reads(first_ask(1, cars_since(1h), 0)) == [(2, 0)]
 }
 
 test "giving a mark, or having crashed or forgotten, reads no shard" {
   var server = with_ad_leaving()
   _ = server.given(signal(newer, older, :accepted), 3h)
   server.crash()
-  expect server.reads(each(Request.mark, Request.scan(1, cars_since(2h), 0))) == []
-  expect server.reads(:rescan(1, cars_since(2h), 0)) == [(0, 1)]
+  expect server.reads(each(Request.mark, first_ask(1, cars_since(2h), 0))) == []
+  expect server.reads(second_ask(1, cars_since(2h), 0)) == [(0, 1)]
 
   _ = server.swept(28h)
-  expect server.reads(:rescan(1, cars_since(2h), 0)) == []
+  expect server.reads(second_ask(1, cars_since(2h), 0)) == []
 }
 
 // Ad 1 expires at 102h, and has been offered to the newer shard.
@@ -258,7 +261,8 @@ test "a full server still takes a moved ad into its reserve" {
 test "a full server still answers searches and makes changes" {
   var server = full_server(0)
   expect server.given(:change(sale(8))) == [:confirmed(sale(8))]
-  expect server.answer(:scan(1, any_car, 0), at(1h)) == :found(1, [Ad { ..car(9), kilobytes: 900 }])
+  expect server.answer(first_ask(1, any_car, 0), at(1h))
+    == :found(1, [Ad { ..car(9), kilobytes: 900 }])
 }
 
 fn loads(messages: [Message]) -> List<(Int, Bool, Bool)> {

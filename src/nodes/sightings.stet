@@ -106,14 +106,13 @@ spec fn Trail.sighting(self, shard: ShardId, query: Query, since: Mark) -> Ad? {
 spec fn Trail.is_true_answer(self, server: NodeId, request: Request, reply: Reply) -> Bool {
   match (request, reply) {
     (:mark, :marked(mark)) => mark == @mark(server)
-    (:scan(asked, _, _), :crashed(round)) => round == asked
-    (:scan(asked, _, _) | :rescan(asked, _, _), :forgotten(round, mark)) =>
-      round == asked and mark == @mark(server)
-    (:scan(asked, query, since) | :rescan(asked, query, since), :found(round, ads)) => {
-      round == asked and every ad: Ad {
+    (:scan(scan), :crashed(round)) => round == scan.round and not scan.may_read_disk
+    (:scan(scan), :forgotten(round, mark)) => round == scan.round and mark == @mark(server)
+    (:scan(scan), :found(round, ads)) => {
+      round == scan.round and every ad: Ad {
         if ad.id == @id {
           ads.has(ad) == any shard: ShardId {
-            shard.host == server and @sighting(shard, query, since) == ad
+            shard.host == server and @sighting(shard, scan.query, scan.since) == ad
           }
         }
       }
@@ -201,10 +200,10 @@ spec fn Scene.is_fresh(self, server: NodeId, mark: Mark) -> Bool {
 spec fn Scene.is_request_sound(self, server: NodeId, request: Request) -> Bool {
   match request {
     :mark => true
-    :scan(round, query, since) | :rescan(round, query, since) => 1 <= round <= @search.round
-      and query == @search.query
-      and @is_fresh(server, since)
-      and (round < @search.round or @search.marks.get(server) == since)
+    :scan(scan) => 1 <= scan.round <= @search.round
+      and scan.query == @search.query
+      and @is_fresh(server, scan.since)
+      and (scan.round < @search.round or @search.marks.get(server) == scan.since)
   }
 }
 
