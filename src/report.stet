@@ -131,64 +131,48 @@ fn totals(outcome: Outcome) -> Text {
   search_waits = history.searches.filter_map((_, log) => log.answer?.took)
   traffic = outcome.cluster.network.traffic
   posted = history.posting_waits.size
-  var rows: Rows = [
-    [
-      "ads",
-      tally([
-        (posted, "posted"),
-        (outcome.submitted_ads - posted - history.turned_away, "waiting"),
-        (history.space.live_ads, "live"),
-      ]),
-    ],
-    ["posting time", spread(history.posting_waits, wait)],
-    [
-      "changes",
-      tally([(history.edits, "edited"), (history.renewals, "renewed"), (history.sales, "sold")]),
-    ],
-    ["lapsed", by_kind(outcome.unmet.lapsed)],
-    ["pending", by_kind(outcome.unmet.pending)],
-    [
-      "moves",
-      tally([
-        (lives.sum(life => life.renewed), "renewed"),
-        (lives.sum(life => life.gathered), "gathered"),
-      ]),
-    ],
-    [
-      "searches",
-      tally([
-        (search_waits.size, "answered"),
-        (history.searches.size - search_waits.size, "waiting"),
-      ]),
-    ],
-    ["search time", spread(search_waits, wait)],
-    ["shards", tally([(lives.size, "opened"), (lifetimes.size, "dropped")])],
-    ["shard life", spread(lifetimes, lifetime => "{days(lifetime)} days")],
-    [
-      "space",
-      "{megabytes(history.space.reclaimed)} MB reclaimed of {megabytes(history.space.written)} MB written",
-    ],
-    [
-      "messages",
-      tally([
-        (traffic.sent, "sent"),
-        (traffic.lost, "lost"),
-        (traffic.repeated, "repeated"),
-        (traffic.late, "late"),
-      ]),
-    ],
-    ["crashes", outcome.cluster.crashes.with_commas()],
-  ]
+  waiting = outcome.submitted_ads - posted - history.turned_away
+  space = history.space
 
+  var rows = Rows()
+  rows.push(["ads", tally([(posted, "posted"), (waiting, "waiting"), (space.live_ads, "live")])])
+  if history.disk is not none {
+    rows.push(["turned away", tally([(history.turned_away, "ads")])])
+  }
+
+  rows.push(["posting time", spread(history.posting_waits, wait)])
+
+  changes = [(history.edits, "edited"), (history.renewals, "renewed"), (history.sales, "sold")]
+  rows.push(["changes", tally(changes)])
+  rows.push(["lapsed", by_kind(outcome.unmet.lapsed)])
+  rows.push(["pending", by_kind(outcome.unmet.pending)])
+
+  (renewed, gathered) = (lives.sum(life => life.renewed), lives.sum(life => life.gathered))
+  rows.push(["moves", tally([(renewed, "renewed"), (gathered, "gathered")])])
+
+  unanswered = history.searches.size - search_waits.size
+  rows.push(["searches", tally([(search_waits.size, "answered"), (unanswered, "waiting")])])
+  rows.push(["search time", spread(search_waits, wait)])
   if history.has_cutoffs {
     reads = tally([(history.shards_read, "read"), (history.shards_skipped, "skipped")])
-    search_time = rows.find_where(row => row[0] == "search time") else panic("it's always there")
-    rows.insert(search_time + 1, ["shard reads", reads])
+    rows.push(["shard reads", reads])
   }
 
-  if history.disk is not none {
-    rows.insert(1, ["turned away", tally([(history.turned_away, "ads")])])
-  }
+  rows.push(["shards", tally([(lives.size, "opened"), (lifetimes.size, "dropped")])])
+  rows.push(["shard life", spread(lifetimes, lifetime => "{days(lifetime)} days")])
+  rows.push([
+    "space",
+    "{megabytes(space.reclaimed)} MB reclaimed of {megabytes(space.written)} MB written",
+  ])
+
+  messages = tally([
+    (traffic.sent, "sent"),
+    (traffic.lost, "lost"),
+    (traffic.repeated, "repeated"),
+    (traffic.late, "late"),
+  ])
+  rows.push(["messages", messages])
+  rows.push(["crashes", outcome.cluster.crashes.with_commas()])
 
   "Totals\n" + unicode.format_table(rows, [:left, :left])
 }
