@@ -131,18 +131,15 @@ pub fn Shard.apply(edit self, id: AdId, input: Input, now: Moment) {
   after = before.after(input, @takes(input.arrival()), now)
   if after == before { return }
 
+  // The seal comes before the last ad goes in, since a shard may never be both full and open.
+  if after is :arriving(_, _) and @slots.size + 1 == @capacity { @seal(now) }
+
   @slots[id] = after
   if before.holds_ad() { @held -= 1 }
   if after.holds_ad() { @held += 1 }
   if after.is_in_transfer() { @transfers.add(id) } else { @transfers.swap_remove(id) }
   if is_newer(after, @sealed_at) { @renewed.add(id) } else { @renewed.swap_remove(id) }
-  if after is :arriving(ad, _) {
-    @kilobytes += ad.kilobytes
-    if @slots.size == @capacity {
-      @sealed_at = now
-      @renewed = Box.of(newer_ads(@slots, now))
-    }
-  }
+  if after is :arriving(ad, _) { @kilobytes += ad.kilobytes }
 }
 
 pub fn Shard.can_be_dropped(self) -> Bool {
