@@ -7,7 +7,7 @@ import /src/nodes/ids { NodeId, ShardId, inbox }
 import /src/nodes/messages { Event, SearchId }
 import /src/nodes/shard { MoveReason }
 import ./cluster { Happening }
-import ./shortage { Shortage }
+import ./shortage { Excuse, Shortage, no_excuse }
 import ./turns { Turns }
 
 // With nothing in its way, a seller's request needs at most an hourly report or plan, and then an
@@ -58,10 +58,12 @@ data Errand {
   is_flagged: Bool = false,
 }
 
+// What's followed only if the servers have disks.
+data Disks { shortage: Shortage, turns: Turns = Turns() }
+
 pub type Audit {
   threshold: Int,
-  shortage: Shortage?,
-  turns: Turns = Turns(),
+  disks: Disks?,
   listings: Map<AdId, Ad> = Map(),    // the unsold ads, less some that have expired
   homes: Map<AdId, ShardId> = Map(),  // the shard that last took each ad
   shards: Map<ShardId, ShardRecord> = Map(),
@@ -69,13 +71,11 @@ pub type Audit {
   errands: Map<AdId, Errand> = Map(),
   down_until: Map<NodeId, Moment> = Map(),
   calm_since: Moment = Moment.epoch(),  // since when no server, plan or report has been held up
-  // When lack of room last excused the waiting posts, or none while no server has room.
-  short_until: Moment? = Moment.epoch(),
   pub readonly violations: List<Violation> = [],
 }
 
 pub fn Audit.new(threshold: Int, disk: Disk? = none) -> Audit {
-  Audit { threshold, shortage: disk.map(each => Shortage(each)) }
+  Audit { threshold, disks: disk.map(each => Disks { shortage: Shortage(each) }) }
 }
 
 pub fn Audit.observe(edit self, happening: Happening, now: Moment) {
@@ -89,31 +89,34 @@ pub fn Audit.observe(edit self, happening: Happening, now: Moment) {
     :change_held_up(ad, server) => if @homes.get(ad)?.host == server { @restart_wait(ad, now) }
     :planning_held_up => {
       // This excuses only the ads in transit, and none of those is overdue soon after the last.
-      if now >= @calm_since + patience { @check_waits(now) }
+      if now >= @calm_since + patience { @check_waits(@room_excuse(), now) }
       @calm_since = max(@calm_since, now)
     }
     :outage(server, until) => {
-      @check_waits(now)
+      @check_waits(@room_excuse(), now)
       @down_until[server] = until
       @calm_since = max(@calm_since, until)
     }
   }
 
-  if @shortage is not none and @turns.observe(happening, now) is some(ad) {
-    @flag(:jumped_line, ad, now)
-  }
-
-  @watch_room(happening, now)
+  @watch_disks(happening, now)
 }
 
-fn Audit.watch_room(edit self, happening: Happening, now: Moment) {
-  edit shortage = @shortage else return
-  if not shortage.observe(happening) { return }
-  until: Moment? = if shortage.is_total() { none } else { now }
+fn Audit.watch_disks(edit self, happening: Happening, now: Moment) {
+  edit disks = @disks else return
+  jumper = disks.turns.observe(happening, now)
+  before = disks.shortage.excuse
+  disks.shortage.observe(happening, now)
+  after = disks.shortage.excuse
+
+  if jumper is some(ad) { @flag(:jumped_line, ad, now) }
 
   // A new excuse doesn't cover a standstill that was already too long.
-  if @short_until is some(last) and now >= last + patience { @check_waits(now) }
-  @short_until = until
+  if after.end(now) >= before.end(now) + patience { @check_waits(before, now) }
+}
+
+fn Audit.room_excuse(self) -> Excuse {
+  if @disks is some(disks) { disks.shortage.excuse } else { no_excuse }
 }
 
 fn Audit.check_event(edit self, event: Event, now: Moment) {
@@ -145,7 +148,7 @@ fn Audit.check_event(edit self, event: Event, now: Moment) {
 
 // Forgets the expired ads, and returns the rest.
 pub fn Audit.take_stock(edit self, now: Moment) -> List<Ad> {
-  @check_waits(now)
+  @check_waits(@room_excuse(), now)
   @listings.retain((_, ad) => is_current(ad, now))
   @errands.retain((id, errand) => errand.post is not none or @listings.has(id))
   @listings.values()
@@ -166,8 +169,8 @@ fn Audit.flag(edit self, breach: Breach, ad: AdId, now: Moment) {
   @violations.push(Violation { at: now, ad, breach })
 }
 
-fn Audit.check_waits(edit self, now: Moment) {
-  for id in @errands.keys() { @check_wait(id, now) }
+fn Audit.check_waits(edit self, room_excuse: Excuse, now: Moment) {
+  for id in @errands.keys() { @check_wait(id, room_excuse, now) }
 }
 
 // An ad that's being posted or moved may need any server, plan or load report. One that's at rest
@@ -179,16 +182,11 @@ fn Audit.clear_since(self, id: AdId) -> Moment {
 }
 
 // A change may lapse when its ad ends, but only if something held it up until then.
-fn Audit.check_wait(edit self, id: AdId, now: Moment) {
+fn Audit.check_wait(edit self, id: AdId, room_excuse: Excuse, now: Moment) {
   errand = @errands[id]
   if errand.is_flagged or now < errand.waiting_since + patience { return }
   var since = max(errand.waiting_since, @clear_since(id))
-
-  // Once a post has expired it needs no room, since it can be turned away.
-  if errand.post is some(ad) {
-    since = max(since, min(@short_until else now, ad.listed_at + ad.lifetime))
-  }
-
+  if errand.post is some(ad) { since = max(since, room_excuse.end_for(ad, now)) }
   due = since + patience
   if now < due { return }
   if errand.post is not none or @is_live(id, due) {
@@ -199,7 +197,7 @@ fn Audit.check_wait(edit self, id: AdId, now: Moment) {
 
 fn Audit.restart_wait(edit self, id: AdId, now: Moment) {
   if not @errands.has(id) { return }
-  @check_wait(id, now)
+  @check_wait(id, @room_excuse(), now)
   @errands[id].waiting_since = now
 }
 
@@ -236,7 +234,7 @@ fn Audit.check_stored(edit self, shard: ShardId, source: ShardId, ad: Ad, now: M
     @flag(:stale_move, ad.id, now)
   }
 
-  if @shortage is some(shortage) and not shortage.has_room(shard.host, is_new: source == inbox) {
+  if @disks is some(disks) and not disks.shortage.has_room(shard.host, is_new: source == inbox) {
     @flag(:no_room, ad.id, now)
   }
 
@@ -252,7 +250,7 @@ fn Audit.check_stored(edit self, shard: ShardId, source: ShardId, ad: Ad, now: M
 fn Audit.check_turned_away(edit self, id: AdId, now: Moment) {
   @restart_wait(id, now)
   post = @errands.swap_remove(id)?.post
-  if @shortage is none or post is none or (post is some(ad) and is_current(ad, now)) {
+  if @disks is none or post is none or (post is some(ad) and is_current(ad, now)) {
     @flag(:turned_away, id, now)
   }
 }

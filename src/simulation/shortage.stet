@@ -1,9 +1,26 @@
 // The audit's own count of the space on each server, and of when lack of room is in the way of
 // posting. Like the rest of the audit, it calls none of the nodes' rules.
-import /src/nodes/ads { AdId }
+import /src/nodes/ads { Ad, AdId }
 import /src/nodes/disk { Disk }
 import /src/nodes/ids { NodeId, ShardId, inbox }
 import ./cluster { Happening }
+
+// How long lack of room excuses the posts that are waiting.
+pub type Excuse = while_no_room | until(Moment)
+
+pub const no_excuse = Excuse.until(Moment.epoch())
+
+pub fn Excuse.end(self, now: Moment) -> Moment {
+  match self {
+    :while_no_room => now
+    :until(end) => end
+  }
+}
+
+// Once a post has expired it needs no room, since it can be turned away.
+pub fn Excuse.end_for(self, post: Ad, now: Moment) -> Moment {
+  min(@end(now), post.listed_at + post.lifetime)
+}
 
 pub type Shortage {
   disk: Disk,
@@ -12,6 +29,7 @@ pub type Shortage {
   full: Set<NodeId> = Set(),
   postings: Set<AdId> = Set(),  // submitted, and not yet released or turned away
   is_on: Bool = false,          // from when a server is full until none is and no post is waiting
+  pub readonly excuse: Excuse = no_excuse,
 }
 
 pub fn Shortage.new(disk: Disk) -> Shortage { Shortage { disk } }
@@ -22,28 +40,35 @@ pub fn Shortage.has_room(self, server: NodeId, is_new: Bool) -> Bool {
   size - reserved - @used[server] >= 1000
 }
 
-// No server has room for a new ad.
-pub fn Shortage.is_total(self) -> Bool { not @full.is_empty() and @full.size == @used.size }
+// Lack of room excuses the waiting posts for as long as no server has room. It also does at each
+// moment when they're taking turns for what there is, and one of them gets in or is held up.
+pub fn Shortage.observe(edit self, happening: Happening, now: Moment) {
+  @count(happening)
+  if not @full.is_empty() and @full.size == @used.size {
+    @excuse = :while_no_room
+  } else if @excuse is :while_no_room or @is_turn(happening) {
+    @excuse = :until(now)
+  }
+}
 
-// Returns whether this excuses the posts that are waiting: no server had room, or they're taking
-// turns for what there is, and one of them has just got in or been held up.
-pub fn Shortage.observe(edit self, happening: Happening) -> Bool {
-  var is_excuse = @is_total()
+fn Shortage.is_turn(self, happening: Happening) -> Bool {
+  @is_on and match happening {
+    :held_up(ad) => @postings.has(ad)
+    :told(:stored(_, source, _)) => source == inbox
+    else => false
+  }
+}
+
+fn Shortage.count(edit self, happening: Happening) {
   match happening {
     :asked(:post(ad)) => @postings.add(ad.id)
-    :held_up(ad) => if @is_on and @postings.has(ad) { is_excuse = true }
     :told(:arrived(_, ad) | :turned_away(ad)) => @postings.swap_remove(ad)
-    :told(:shard_opened(shard)) => @resize(shard, 0)
-    :told(:shard_dropped(shard, _)) => @resize(shard, 0)
-    :told(:stored(shard, source, ad)) => {
-      @resize(shard, @sizes[shard] + ad.kilobytes)
-      if source == inbox and (@is_on or not @full.is_empty()) { is_excuse = true }
-    }
+    :told(:shard_opened(shard) | :shard_dropped(shard, _)) => @resize(shard, 0)
+    :told(:stored(shard, _, ad)) => @resize(shard, @sizes[shard] + ad.kilobytes)
     else => {}
   }
 
   @is_on = not @full.is_empty() or (@is_on and not @postings.is_empty())
-  is_excuse or @is_total()
 }
 
 fn Shortage.resize(edit self, shard: ShardId, kilobytes: Int) {
