@@ -102,10 +102,7 @@ fn Cluster.perform(edit self, task: Task, edit out: Outbox) {
       @log.push((@now, :outage(id, @now + downtime)))
     }
     :deliver(to, message) if to == front_end => {
-      if @has_disks and message is :transfer(heard) and heard.signal is :refused {
-        @log.push((@now, :refusal_heard(heard.ad, heard.from, heard.lacks_room)))
-      }
-
+      @watch_line(:heard, message)
       @front.receive(message, @now, edit out)
     }
     :deliver(to, message) => if @is_up(to) { @servers[to].receive(message, @now, edit out) }
@@ -129,17 +126,27 @@ fn Cluster.is_up(self, server: NodeId) -> Bool { @now >= @down_until[server] }
 fn Cluster.dispatch(edit self, take out: Outbox) {
   for event in take out.events { @log.push((@now, :told(event))) }
   for (to, message) in out.messages {
-    if @has_disks
-        and message is :transfer(sent)
-        and sent.from == inbox
-        and sent.signal is :offer(_) {
-      @log.push((@now, :offered(sent.ad, sent.to)))
-    }
-
+    @watch_line(:sent, message)
     delays = @network.transmit()
     for delay in delays { @add_task(@now + delay, :deliver(to, message)) }
     is_prompt = delays.any(delay => delay <= max_normal_delay)
     if setback(to, message, is_prompt) is some(happening) { @log.push((@now, happening)) }
+  }
+}
+
+type Stage = sent | heard
+
+// Logs what the audit needs to tell whose turn it is. With no disks there's never a line, and
+// logging every repeated offer would only slow the run.
+fn Cluster.watch_line(edit self, stage: Stage, message: Message) {
+  if not @has_disks { return }
+  :transfer(transfer) = message else return
+  match (stage, transfer.signal) {
+    (:sent, :offer(_)) if transfer.from == inbox =>
+      @log.push((@now, :offered(transfer.ad, transfer.to)))
+    (:heard, :refused) if transfer.to == inbox =>
+      @log.push((@now, :refusal_heard(transfer.ad, transfer.from, transfer.lacks_room)))
+    else => {}
   }
 }
 
