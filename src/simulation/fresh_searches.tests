@@ -7,10 +7,9 @@ import /src/nodes/shard { Percent }
 import ./cluster { Happening }
 import ./network { Faults }
 import ./run { Setup }
-import ./samples { log_of, stormy }
+import ./samples { Few, log_of, stormy }
 import ./workload { Demand }
 
-type Few = Int where 1 <= it <= 5
 type Log = List<(Moment, Happening)>
 
 // All that has to stay the same: everything but the cutoffs, the reads and the ads shown.

@@ -8,10 +8,8 @@ import /src/nodes/shard { Percent }
 import ./audit { Audit, Breach }
 import ./network { Faults }
 import ./run { Setup }
-import ./samples { log_of, stormy }
+import ./samples { Few, log_of, stormy }
 import ./workload { Demand }
-
-type Few = Int where 1 <= it <= 5
 
 const small = Disk { megabytes: 10, reserve: 30 }
 

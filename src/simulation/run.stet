@@ -18,10 +18,21 @@ pub data Outcome {
   unmet: Unmet,
 }
 
+// With separate streams of random numbers, a change of threshold or network faults meets the same
+// sellers.
+const workload_stream = 0
+const cluster_stream = 1
+
+pub fn Setup.workload(self) -> Workload {
+  Workload(@demand, @policy.servers, random.stream(@seed, workload_stream))
+}
+
+pub fn Setup.cluster(self) -> Cluster {
+  Cluster(@policy, @faults, random.stream(@seed, cluster_stream))
+}
+
 pub fn Setup.run(self) -> Outcome {
-  // With separate streams, a change of threshold or network faults meets the same sellers.
-  var workload = Workload(@demand, @policy.servers, random.stream(@seed, 0))
-  var cluster = Cluster(@policy, @faults, random.stream(@seed, 1))
+  var workload = @workload(), cluster = @cluster()
   var audit = Audit(@policy.threshold, @policy.disk)
   var history = History { disk: @policy.disk, has_cutoffs: @demand.max_ad_age is not none }
   var ledger = Ledger()

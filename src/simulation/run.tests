@@ -6,9 +6,7 @@ import /src/nodes/planner { Cause, Opening }
 import /src/nodes/shard { Percent }
 import ./audit { Violation }
 import ./cluster { Happening }
-import ./samples { calm_season, log_of, stormy }
-
-type Few = Int where 1 <= it <= 5
+import ./samples { Few, calm_season, log_of, stormy }
 
 test "in a storm no rule breaks, and afterward all the space comes back" {
   set_time_limit(120s)
@@ -77,7 +75,7 @@ test "every change that a seller asked for is counted once, on any network" (
     quiet_days: if has_quiet_day { 1 } else { 0 },
   }
 
-  script = Workload(setup.demand, setup.policy.servers, random.stream(seed, 0)).day(0)
+  script = setup.workload().day(0)
   asked = script.filter_map(entry => if entry.1 is :command(:change(_, _, action)) {
     action
   } else {
@@ -203,7 +201,7 @@ data Activity {
 }
 
 fn Activity.new(setup: Setup) -> Activity {
-  var workload = Workload(setup.demand, setup.policy.servers, random.stream(setup.seed, 0))
+  var workload = setup.workload()
   var activity = Activity {}
   for day in 0..setup.demand.days + setup.quiet_days {
     for (at, stimulus) in workload.day(day) {
@@ -425,8 +423,7 @@ test "on a perfect network no due ad is left behind, however small the shards an
 
 // A run whose front end drops every change to an ad whose id is a multiple of `one_in`.
 fn run_ignoring(setup: Setup, one_in: Int) -> (List<(Moment, Happening)>, List<Violation>) {
-  var workload = Workload(setup.demand, setup.policy.servers, random.stream(setup.seed, 0))
-  var cluster = Cluster(setup.policy, setup.faults, random.stream(setup.seed, 1))
+  var workload = setup.workload(), cluster = setup.cluster()
   var audit = Audit(setup.policy.threshold)
   var log = List<(Moment, Happening)>(), dropped = List<(Moment, Happening)>()
   for day in 0..setup.demand.days + setup.quiet_days {

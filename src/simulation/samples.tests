@@ -1,10 +1,12 @@
 // What the tests of whole runs share.
-import random
 import /src/nodes/planner { Policy }
-import ./cluster { Cluster, Happening }
+import ./cluster { Happening }
 import ./network { Faults }
 import ./run { Setup }
-import ./workload { Demand, Workload }
+import ./workload { Demand }
+
+// A generated count, kept small so that runs are quick.
+pub type Few = Int where 1 <= it <= 5
 
 // Small shards and short lives on a terrible network, so that moves, sales and searches collide.
 pub const stormy = Setup {
@@ -46,8 +48,7 @@ pub const calm_season = Setup {
 
 // All that happens in the setup's run, with no audit or history to add it up.
 pub fn log_of(setup: Setup) -> List<(Moment, Happening)> {
-  var workload = Workload(setup.demand, setup.policy.servers, random.stream(setup.seed, 0))
-  var cluster = Cluster(setup.policy, setup.faults, random.stream(setup.seed, 1))
+  var workload = setup.workload(), cluster = setup.cluster()
   var log = List<(Moment, Happening)>()
   for day in 0..setup.demand.days + setup.quiet_days {
     for (at, stimulus) in workload.day(day) { cluster.schedule(at, stimulus) }

@@ -2,13 +2,13 @@
 import random
 import /src/nodes/planner { Policy }
 import ./audit { Audit }
-import ./cluster { Cluster }
 import ./dice { up_to }
 import ./history { History }
-import ./samples { calm_season }
-import ./workload { Demand, Workload }
+import ./run { Setup }
+import ./samples { Few, calm_season }
+import ./workload { Demand }
 
-type Few = Int where 1 <= it <= 5
+const crash_stream = 2  // A setup's own streams of random numbers are the ones before it.
 
 // Each server is up for three hours at most, and then down for as long, far more often than
 // --crashes allows. So dozens of servers are as hard to hear from as hundreds would be.
@@ -28,13 +28,14 @@ test "on a perfect network every search is answered within a day, however server
     searches_per_day: 3,
   }
 
-  var rng = random.stream(seed, 2), workload = Workload(demand, servers, random.stream(seed, 0))
-  var cluster = Cluster(policy, calm_season.faults, random.stream(seed, 1))
+  setup = Setup { ..calm_season, seed, policy, demand }
+  var workload = setup.workload(), cluster = setup.cluster()
   for day in 0..demand.days {
     for (at, stimulus) in workload.day(day) { cluster.schedule(at, stimulus) }
   }
 
   end = cluster.now + 24h * demand.days
+  var rng = random.stream(seed, crash_stream)
   for server in 1..=servers {
     var at = cluster.now + up_to(edit rng, 3h)
     while at < end {

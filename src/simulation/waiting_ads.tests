@@ -7,10 +7,8 @@ import /src/nodes/planner { Policy }
 import /src/nodes/shard { Percent }
 import ./network { Faults }
 import ./run { Setup }
-import ./samples { calm_season, log_of }
+import ./samples { Few, calm_season, log_of }
 import ./workload { Demand }
-
-type Few = Int where 1 <= it <= 5
 
 // The unexpired ads that were still waiting when one that came over an hour later was posted.
 fn overtaken(setup: Setup) -> List<AdId> {
