@@ -6,7 +6,7 @@ import /src/nodes/planner { Policy }
 import ./simulation/cluster { Happening }
 import ./simulation/network { Traffic }
 import ./simulation/run { Setup }
-import ./simulation/samples { log_of, stormy }
+import ./simulation/samples { Sizes, events_in, log_of, stormy }
 import ./simulation/workload { Demand }
 
 expect verdict([Violation { at: Moment.epoch() + 36h, ad: 7, breach: :search_missed }])
@@ -30,12 +30,7 @@ data Recount {
 
 fn Recount.new(setup: Setup) -> Recount {
   log = log_of(setup)
-  events = log.filter_map(((at, happening)) => if happening is :told(event) {
-    some((at, event))
-  } else {
-    none
-  })
-
+  events = events_in(log)
   Recount { disk: setup.policy.disk, max_ad_age: setup.demand.max_ad_age, log, events }
 }
 
@@ -117,15 +112,12 @@ fn Recount.reclaimed(self, end: Moment) -> Int {
 
 // What the server stored at the start, and after each ad that it took or shard that it dropped.
 fn Recount.levels(self, server: NodeId) -> List<(Moment, Int)> {
-  var sizes = Map<ShardId, Int>(), levels: List<(Moment, Int)> = [(Moment.epoch(), 0)]
+  var sizes = Sizes {}, levels: List<(Moment, Int)> = [(Moment.epoch(), 0)]
   for (at, event) in @events {
-    match event {
-      :stored(shard, _, ad) if shard.host == server => sizes.get_or_insert(shard, 0) += ad.kilobytes
-      :shard_dropped(shard, _) if shard.host == server => sizes.swap_remove(shard)
-      else => continue
+    sizes.observe(event)
+    if event is :stored(shard, _, _) | :shard_dropped(shard, _) and shard.host == server {
+      levels.push((at, sizes.on(server)))
     }
-
-    levels.push((at, sizes.values().sum()))
   }
 
   levels

@@ -7,10 +7,8 @@ import /src/nodes/shard { Percent }
 import ./cluster { Happening }
 import ./network { Faults }
 import ./run { Setup }
-import ./samples { Few, log_of, stormy }
+import ./samples { Few, Log, log_of, stormy }
 import ./workload { Demand }
-
-type Log = List<(Moment, Happening)>
 
 // All that has to stay the same: everything but the cutoffs, the reads and the ads shown.
 fn rest_of(log: Log) -> Log {

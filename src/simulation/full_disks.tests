@@ -1,14 +1,13 @@
 // Whole runs whose disks fill up. Apart from the audit's verdict, these go by a run's raw log.
 import /src/nodes/ads { AdId }
 import /src/nodes/disk { Disk }
-import /src/nodes/ids { NodeId, ShardId, inbox }
-import /src/nodes/messages { Event }
+import /src/nodes/ids { inbox }
 import /src/nodes/planner { Policy }
 import /src/nodes/shard { Percent }
 import ./audit { Audit, Breach }
 import ./network { Faults }
 import ./run { Setup }
-import ./samples { Few, log_of, stormy }
+import ./samples { Few, Sizes, events_of, log_of, stormy }
 import ./workload { Demand }
 
 const small = Disk { megabytes: 10, reserve: 30 }
@@ -23,29 +22,6 @@ const cramped_but_calm = Setup {
   ..cramped,
   demand: Demand { ..cramped.demand, crashes: 0 },
   faults: Faults { ..cramped.faults, lost: 0, late: 0 },
-}
-
-fn events_of(setup: Setup) -> List<(Moment, Event)> {
-  log_of(setup).filter_map(((at, happening)) => if happening is :told(event) {
-    some((at, event))
-  } else {
-    none
-  })
-}
-
-// The kilobytes in each shard that hasn't been dropped.
-data Sizes { shards: Map<ShardId, Int> = Map() }
-
-fn Sizes.observe(edit self, event: Event) {
-  match event {
-    :stored(shard, _, ad) => @shards.get_or_insert(shard, 0) += ad.kilobytes
-    :shard_dropped(shard, _) => @shards.swap_remove(shard)
-    else => {}
-  }
-}
-
-fn Sizes.on(self, server: NodeId) -> Int {
-  @shards.map((shard, size) => if shard.host == server { size } else { 0 }).sum()
 }
 
 fn Sizes.least(self) -> Int { min(@on(1), min(@on(2), @on(3))) }

@@ -6,7 +6,7 @@ import /src/nodes/planner { Cause, Opening }
 import /src/nodes/shard { Percent }
 import ./audit { Violation }
 import ./cluster { Happening }
-import ./samples { Few, calm_season, log_of, stormy }
+import ./samples { Few, Sizes, calm_season, log_of, stormy }
 
 test "in a storm no rule breaks, and afterward all the space comes back" {
   set_time_limit(120s)
@@ -267,21 +267,18 @@ test "each period goes to the servers that really were quietest, whichever have 
   }
 }
 
-data Tenancy {
-  ads: Map<AdId, Ad> = Map(),
-  taken: Int = 0,
-  kilobytes: Int = 0,
-  sealed_at: Moment? = none,
-}
+data Tenancy { ads: Map<AdId, Ad> = Map(), taken: Int = 0, sealed_at: Moment? = none }
 
 // Which shard has each unsold ad, by a run's events.
 data Tenancies {
   shards: Map<ShardId, Tenancy> = Map(),
   homes: Map<AdId, ShardId> = Map(),
+  sizes: Sizes = Sizes {},
   newest_period: Int = 1,
 }
 
 fn Tenancies.observe(edit self, event: Event, now: Moment) {
+  @sizes.observe(event)
   match event {
     :period_opened(opening) => @newest_period = opening.plan.period
     :shard_opened(shard) => @shards[shard] = Tenancy {}
@@ -290,7 +287,6 @@ fn Tenancies.observe(edit self, event: Event, now: Moment) {
     :stored(shard, _, ad) => {
       @shards[shard].ads[ad.id] = ad
       @shards[shard].taken += 1
-      @shards[shard].kilobytes += ad.kilobytes
       @homes[ad.id] = shard
     }
     :move_finished(shard, ad, _) => @shards[shard].ads.swap_remove(ad)
@@ -356,12 +352,10 @@ test "on a perfect network, every renewed ad and survivor moves on within a day"
 
 // Some shard of the newest period is open, on a server with 1 MB free.
 fn Tenancies.has_room(self, disk: Disk) -> Bool {
-  var used = Map<NodeId, Int>()
-  for shard, tenancy in @shards { used.get_or_insert(shard.host, 0) += tenancy.kilobytes }
   @shards.any((shard, tenancy) => {
     shard.period == @newest_period
       and tenancy.sealed_at is none
-      and 1000 * disk.megabytes - used[shard.host] >= 1000
+      and 1000 * disk.megabytes - @sizes.on(shard.host) >= 1000
   })
 }
 

@@ -1,4 +1,6 @@
 // What the tests of whole runs share.
+import /src/nodes/ids { NodeId, ShardId }
+import /src/nodes/messages { Event }
 import /src/nodes/planner { Policy }
 import ./cluster { Happening }
 import ./network { Faults }
@@ -46,14 +48,43 @@ pub const calm_season = Setup {
   quiet_days: 0,
 }
 
+pub type Log = List<(Moment, Happening)>
+
 // All that happens in the setup's run, with no audit or history to add it up.
-pub fn log_of(setup: Setup) -> List<(Moment, Happening)> {
+pub fn log_of(setup: Setup) -> Log {
   var workload = setup.workload(), cluster = setup.cluster()
-  var log = List<(Moment, Happening)>()
+  var log = Log()
   for day in 0..setup.demand.days + setup.quiet_days {
     for (at, stimulus) in workload.day(day) { cluster.schedule(at, stimulus) }
     log.append(cluster.run_for(24h))
   }
 
   log + cluster.stop()
+}
+
+// The part of a log that the nodes told.
+pub fn events_in(log: Log) -> List<(Moment, Event)> {
+  log.filter_map(((at, happening)) => if happening is :told(event) {
+    some((at, event))
+  } else {
+    none
+  })
+}
+
+pub fn events_of(setup: Setup) -> List<(Moment, Event)> { events_in(log_of(setup)) }
+
+// The kilobytes in each shard that hasn't been dropped. The audit and the report each have a count
+// of their own, which this one checks.
+pub data Sizes { shards: Map<ShardId, Int> = Map() }
+
+pub fn Sizes.observe(edit self, event: Event) {
+  match event {
+    :stored(shard, _, ad) => @shards.get_or_insert(shard, 0) += ad.kilobytes
+    :shard_dropped(shard, _) => @shards.swap_remove(shard)
+    else => {}
+  }
+}
+
+pub fn Sizes.on(self, server: NodeId) -> Int {
+  @shards.map((shard, size) => if shard.host == server { size } else { 0 }).sum()
 }
