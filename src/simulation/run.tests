@@ -315,6 +315,35 @@ fn Tenancies.due(self, threshold: Int, now: Moment) -> List<(ShardId, AdId)> {
   due
 }
 
+// Some shard of the newest period is open, on a server with 1 MB free.
+fn Tenancies.has_room(self, disk: Disk) -> Bool {
+  @shards.any((shard, tenancy) => {
+    shard.period == @newest_period
+      and tenancy.sealed_at is none
+      and 1000 * disk.megabytes - @sizes.on(shard.host) >= 1000
+  })
+}
+
+// The ads that stayed due for over a day, during which there was room for them at each hour. With
+// no disks, nothing excuses them.
+fn left_behind(setup: Setup) -> List<(ShardId, AdId)> {
+  var tenancies = Tenancies {}, due_since = Map<(ShardId, AdId), Moment>()
+  var next_look = Moment.epoch(), left = Set<(ShardId, AdId)>()
+  for (now, happening) in log_of(setup) {
+    while next_look <= now {
+      lacks_room = setup.policy.disk is some(disk) and not tenancies.has_room(disk)
+      due = if lacks_room { [] } else { tenancies.due(setup.policy.threshold, next_look) }
+      due_since = Map.of(due, each => (each, due_since.get(each) else next_look))
+      left.extend(due_since.filter((_, since) => next_look - since > 24h).keys())
+      next_look += 1h
+    }
+
+    if happening is :told(event) { tenancies.observe(event, now) }
+  }
+
+  left.keys()
+}
+
 test "on a perfect network, every renewed ad and survivor moves on within a day" {
   set_time_limit(120s)
   setup = Setup {
@@ -337,50 +366,7 @@ test "on a perfect network, every renewed ad and survivor moves on within a day"
     faults: Faults { ..stormy.faults, lost: 0, late: 0 },
   }
 
-  var tenancies = Tenancies {}
-  var due_since = Map<(ShardId, AdId), Moment>()
-  var checked_at = Moment.epoch()
-  for (now, happening) in log_of(setup) {
-    if happening is :told(event) { tenancies.observe(event, now) }
-    if now - checked_at < 1h { continue }
-    checked_at = now
-    due_since =
-      Map.of(tenancies.due(setup.policy.threshold, now), due => (due, due_since.get(due) else now))
-    expect due_since.filter((_, since) => now - since > 24h).keys() == []
-  }
-}
-
-// Some shard of the newest period is open, on a server with 1 MB free.
-fn Tenancies.has_room(self, disk: Disk) -> Bool {
-  @shards.any((shard, tenancy) => {
-    shard.period == @newest_period
-      and tenancy.sealed_at is none
-      and 1000 * disk.megabytes - @sizes.on(shard.host) >= 1000
-  })
-}
-
-// The ads that stayed due for over a day, during which there was room for them at each hour.
-fn left_behind(setup: Setup) -> List<(ShardId, AdId)> {
-  disk = setup.policy.disk else panic("these runs have disks")
-  var tenancies = Tenancies {}, due_since = Map<(ShardId, AdId), Moment>()
-  var next_look = Moment.epoch(), left = Set<(ShardId, AdId)>()
-  for (now, happening) in log_of(setup) {
-    while next_look <= now {
-      due = if tenancies.has_room(disk) {
-        tenancies.due(setup.policy.threshold, next_look)
-      } else {
-        []
-      }
-
-      due_since = Map.of(due, each => (each, due_since.get(each) else next_look))
-      left.extend(due_since.filter((_, since) => next_look - since > 24h).keys())
-      next_look += 1h
-    }
-
-    if happening is :told(event) { tenancies.observe(event, now) }
-  }
-
-  left.keys()
+  expect left_behind(setup) == []
 }
 
 // Every ad is renewed each day and none is sold, so the disks fill up with ads that keep moving.
