@@ -88,3 +88,22 @@ pub fn Sizes.observe(edit self, event: Event) {
 pub fn Sizes.on(self, server: NodeId) -> Int {
   @shards.map((shard, size) => if shard.host == server { size } else { 0 }).sum()
 }
+
+// When a setup's script has each server down, from and until.
+pub type Outages { spans: List<(NodeId, Moment, Moment)> }
+
+pub fn Outages.new(setup: Setup) -> Outages {
+  var workload = setup.workload(), outages = Outages { spans: [] }
+  for day in 0..setup.demand.days + setup.quiet_days {
+    for (at, stimulus) in workload.day(day) {
+      if stimulus is :crash(server, downtime) { outages.spans.push((server, at, at + downtime)) }
+    }
+  }
+
+  outages
+}
+
+// Whether the server went down by `end`, and came back no sooner than `start`.
+pub fn Outages.has(self, server: NodeId, start: Moment, end: Moment) -> Bool {
+  @spans.any(((down, from, until)) => down == server and from <= end and until >= start)
+}
