@@ -7,7 +7,8 @@ messages() {
   sed -n 's/^messages  *\([0-9,]*\) sent.*/\1/p' report | tr -d ,
 }
 
-# The first number is what the smaller capacity sent when the owner reported this.
+# Takes the most messages that the smaller capacity may send, that capacity, and the other options.
+# The larger capacity may send at most twice as many as the smaller one did.
 check() {
   most=$1
   capacity=$2

@@ -1,5 +1,5 @@
 #!/bin/sh
-# Whole reports that the owner gave.
+# Each run has to print exactly the report of that name in reports/.
 set -eu
 
 reports="$(dirname "$0")/reports"
@@ -74,11 +74,11 @@ check all-reserve --lost 0 --late 0 --repeated 0 --crashes 0 --days 4 --servers 
 check help --help
 check help -h
 
-# The owner gave only this input. Its ads wait for room, so its figures depend on the line's rules.
+# These ads wait for room, so the figures depend on the line's rules.
 check fresh-full-disks --days 15 --ads 60 --ad-days 4 --period 3 --servers 2 --capacity 100 \
   --renewals 0 --disk 150 --list-servers --fresh 2
 
-# Likewise here, where moves are refused and searches meet crashes.
+# A season's lapsed and pending changes, on a network so bad that most messages are lost.
 "$PROGRAM" --lost 90 > report
 grep -qx 'lapsed        228 edits, 720 renewals, 924 sales' report
 grep -qx 'pending       70 edits, 15 renewals, 165 sales' report

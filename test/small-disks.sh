@@ -1,5 +1,6 @@
 #!/bin/sh
-# The two seasons that the owner sized: disks that just do, and disks that are far too small.
+# On disks that are just large enough for a season, no ad is turned away. On disks that are far too
+# small, many are, but none is left waiting, all the space comes back and no rule breaks.
 set -eu
 
 "$PROGRAM" --disk 4600 > report
