@@ -40,8 +40,8 @@ These are the ones that neither SPEC.md nor README.md gives.
 - A search never gives up or gives a partial answer, so it waits for a server that's down. A server
   that has to read departed ads back from its disk after a crash says so, and answers the next
   retry.
-- An ad that was submitted or renewed at the cutoff itself matches. A cutoff may be before the run
-  began.
+- An ad that was submitted or renewed at the cutoff itself matches, and a shard that was sealed then
+  is read. A cutoff may be before the run began.
 - An answer counts in `shard reads` even if it has no ads, is a repeat or is lost. Giving a mark, or
   saying that the server has crashed or forgotten, counts for nothing.
 
@@ -89,6 +89,7 @@ These are the ones that neither SPEC.md nor README.md gives.
 
 ### Disks and the line
 - A MB is 1,000 kB, and a moved ad needs 1 MB free. Without `--disk`, `--reserve` does nothing.
+- Every ad that a shard took uses space until that shard is dropped, even after it has moved out.
 - An ad that doesn't fit goes to another shard, or waits where it is.
 - A shard that has refused a new ad for lack of room takes only moved ones from then on, and is
   sealed early if all the ads that it took are gone. One that refuses a moved ad is sealed at once.

@@ -1,34 +1,126 @@
 # Classified Ads by Age
 
-Simulated servers keep ads in shards by posting period, so that old shards can be dropped whole.
-The command runs them through edits, sales, renewals, crashes and lost, repeated or late messages,
+This program simulates the servers of a classifieds site, so that you can see how one way of storing
+ads behaves before you build it, and how much disk it needs.
+
+Such a site gets a flood of new ads, and most are sold or expire within weeks. Deleting them one by
+one is a lot of work, and leaves holes all over the disks. But ads that were posted together mostly
+end together. So these servers keep each posting *period*'s ads in groups of their own, called
+*shards*, and get the space back by dropping an old shard whole. The few ads that are renewed, or
+that outlast the rest, are first moved to a newer shard.
+
+The hard part is that ads move while buyers search and sellers edit and sell, and while servers
+crash and messages are lost, repeated or late. A search still has to show each live ad once, and a
+sold ad must never come back. The command runs the servers through all of that, checks those rules,
 and reports the searches, each shard's lifetime and the space reclaimed.
 
-    stet build
-    tmp/main                                    # 90 days and 60,000 ads, in about 2 seconds
-    tmp/main --threshold 0                      # gather no survivors, and no shard is dropped
-    tmp/main --quiet-days 100                   # go on until all the space is back
-    tmp/main --lost 60 --late 50 --crashes 100  # a very bad network
-    tmp/main --list-servers                     # each server's peak, to size its disk
-    tmp/main --disk 3000 --reserve 20           # what smaller disks cost sellers
-    tmp/main --fresh 3                          # search only the last 3 days' ads
-    tmp/main --days 7 --list-searches           # a line for each search
-    tmp/main --help
+## An example
+Build the program, and then simulate nine days on two servers. There are 100 new ads a day, and
+three times as many in the middle three days. An ad lasts about two days, a period is meant to last
+three, and a shard takes up to 400 ads.
 
-The same options always give the same report. It exits with 1 if the audit finds a broken rule,
-2 for a bad option and 3 if output was lost. A million ads take about a minute and 500 MB of
-memory, and nothing stops you from asking for more ads or searches than will fit. With `--lost` or
-`--late` near 100, keep `--days` small: retries don't slow down, so a run's time grows with the
-square of its days.
+```sh
+stet build
+tmp/main --days 9 --servers 2 --ads 100 --ad-days 2 --period 3 --capacity 400 --crashes 10
+```
+
+It prints this report, and the same options always give the same one.
+
+```text
+Posting periods (times are in days)
+period  opened  because  ads/day  shards  on servers
+     1     0.0  start          -       2  1 2
+     2     3.0  aged          99       1  2
+     3     4.0  filled       322       4  1 1 1 1
+     4     7.0  aged         292       3  2 2 2
+
+Shard lifetimes
+shard  server  opened  sealed  thinned  dropped  lived  ads  renewed  gathered  freed MB
+  1.1       1     0.0     3.0      4.3      4.4    4.4  151       12        37        78
+  1.2       2     0.0     3.0      4.2      4.2    4.2  151       12        37        78
+  2.1       2     3.0     4.0      5.8      5.9    2.9  330       37        82       166
+  3.1       1     4.0     7.1      8.0      8.0    4.0  222       10        54       123
+  3.2       1     4.0     7.1      7.8      7.8    3.8  221       10        52       109
+  3.3       1     4.0     7.1      7.9      8.0    3.9  222        8        54       114
+  3.4       1     4.0     7.1      7.8      7.8    3.8  222        3        55       122
+  4.1       2     7.0       -        -        -      -  148        0         0         -
+  4.2       2     7.0       -        -        -      -  148        0         0         -
+  4.3       2     7.0       -        -        -      -  148        0         0         -
+
+Searches and space
+to day  searches  ads shown  live ads  live MB  stored MB  reclaimed MB
+     1        24         86        93       49         52             0
+     2        24        203       159       83        103             0
+     3        24        327       184       95        155             0
+     4        24        433       381      196        316             0
+     5        24        820       506      255        366           155
+     6        24      1,062       562      296        412           321
+     7        24        767       419      222        466           321
+     8        24        774       306      159        304           666
+     9        24        439       258      129        232           789
+
+Totals
+ads           1,500 posted, 0 waiting, 258 live
+posting time  median 0.1 s, longest 1.0 min
+changes       481 edited, 213 renewed, 600 sold
+lapsed        0 edits, 0 renewals, 0 sales
+pending       0 edits, 0 renewals, 0 sales
+moves         92 renewed, 371 gathered
+searches      216 answered, 0 waiting
+search time   median 0.3 s, longest 2.5 min
+shards        10 opened, 7 dropped
+shard life    median 3.9 days, longest 4.4 days
+space         789 MB reclaimed of 1,021 MB written
+messages      13,642 sent, 272 lost, 258 repeated, 269 late
+crashes       1
+
+Audit: every search, move and drop kept the rules.
+```
+
+### How to read it
+- **Posting periods** shows when and why each period opened, and where its shards went. Period 2
+  opened because period 1 had *aged* three days, and got one shard for the 99 ads a day just seen.
+  The surge *filled* that shard in a day, so period 3 got four.
+- **Shard lifetimes** has a line for each shard, named by its period and a number. Shard 1.1 took
+  151 ads, and was *sealed* against any more on day 3.0. After that, 12 of them moved out because
+  they were *renewed*. By day 4.3 it had *thinned*, with under a quarter of its ads still live, so
+  its last 37 were *gathered* into newer shards. Dropping it on day 4.4 freed 78 MB. A dash means
+  that something hasn't happened yet.
+- **Searches and space** counts the answered searches that began in each span of days, and gives
+  the ads and the space at its end. The gap between `live MB` and `stored MB` is dead space, which
+  comes back in steps as shards are dropped.
+- **Totals** says what sellers and buyers got. All 1,500 ads were posted and all 216 searches were
+  answered, though a server crashed and 272 messages were lost. `lapsed` and `pending` count the
+  changes that hadn't taken effect by the end, and here there were none.
+- **The last line** is the verdict of an audit, which follows the run with its own list of ads. If a
+  rule was broken, it names the day, the ad and the rule.
+
+## Other things to try
+With no options, `tmp/main` simulates 90 days and 60,000 ads on five servers, which takes about two
+seconds. `tmp/main --help` lists every option and its default.
+
+| To see | Add |
+|-|-|
+| that no shard is dropped if no survivors are gathered | `--threshold 0` |
+| all the space come back after the sellers have left | `--quiet-days 100` |
+| a very bad network | `--lost 60 --late 50 --crashes 100` |
+| each server's peak, which tells you what disk it needs | `--list-servers` |
+| what smaller disks cost sellers | `--disk 3000 --reserve 20` |
+| what's saved by searching only the last three days' ads | `--fresh 3` |
+| a line for each search | `--days 7 --list-searches` |
+
+The command exits with 1 if the audit finds a broken rule, with 2 for a bad option and with 3 if its
+output was lost.
 
 ## How it works
 - **Opening.** A period ends when its shards are 80% full or `--period` days old. The next gets
   enough shards for the traffic just seen, on the servers with the fewest writes in the last day.
-- **Moving.** A shard is *sealed* when it's full or its period ends. An ad that's *renewed* after
-  that moves to the newest period. Once the live share is below `--threshold`, 25% by default, the
-  shard has *thinned*, and its survivors are *gathered* there too. The report's columns use these
-  words, and its `ads/day` counts moved ads as well as new ones. Moves start in an hourly sweep, and
-  an ad that two sweeps have failed to move is tried again as soon as there's a shard for it.
+  That traffic is the report's `ads/day`, which counts moved ads as well as new ones.
+- **Moving.** A shard is sealed when it's full or its period ends. An ad that's renewed after that
+  moves to the newest period, and one that's renewed sooner stays where it is. Once the shard's live
+  share is below `--threshold`, which is 25% by default, its survivors move there too. Moves start
+  in an hourly sweep, and an ad that two sweeps have failed to move is tried again as soon as
+  there's a shard for it.
 - **Disks.** `--disk` gives each server that many MB, and `--reserve` keeps a share of it for moves.
   A server is *full* when it has less than 1 MB free outside the reserve. A period gets only the
   shards that fit, and one opens early, for `disk`, when its shards have no room and another server
@@ -36,13 +128,15 @@ square of its days.
   renewed or not, so too small a reserve can stop space from coming back for weeks: `--disk 2000`
   turns 24,325 ads away, but only 4,458 with `--reserve 20`.
 - **The line.** New ads wait their turn for room, and are *turned away* if they expire first. None
-  is served ahead of one that came over an hour earlier, unless that one's offer is unanswered.
+  is served ahead of one that came over an hour earlier, unless that one's offer is unanswered. See
+  [line.stet](src/nodes/line.stet).
 - **Changes** that haven't taken effect when the run ends are counted in Totals: as *lapsed* if the
   ad has expired by then, and otherwise as *pending*.
 - **Transfers** take an offer, an acceptance and a release, and the ad can't change in between.
   No record of a sale has to outlive its shard. See [handoff.stet](src/nodes/handoff.stet).
-- **Searches** take a mark from every server and then read them all, including the ads that left
-  since the mark. Servers keep those on disk for a day. See [search.stet](src/nodes/search.stet).
+- **Searches** first ask every server for a *mark*, which is how many ads have left it so far. Then
+  they read them all, including the ads that left since the mark. Servers keep those on disk for a
+  day. See [search.stet](src/nodes/search.stet).
 - **Fresh searches.** `--fresh N` gives each search a *cutoff*, N days before it began, and it shows
   only the ads that were submitted or last renewed since then. A server *skips* the shards that were
   sealed before the cutoff, and Totals counts each shard once for each answer. With `--fresh 3`,
@@ -53,20 +147,27 @@ square of its days.
   A renewed ad that has yet to move out of a skipped shard is still shown. Each shard lists those
   ads, and looking them up doesn't count as reading it.
 
-src/nodes/ has the rules for the servers and the front end, which do no I/O. src/simulation/ has the
-network, the sellers and buyers, and the audit. [NOTES.md](NOTES.md) has what the spec left open.
+src/nodes/ has the rules for the servers and for the *front end*, which sellers and buyers talk to.
+They do no I/O. src/simulation/ has the network, the sellers and buyers, and the audit.
+[NOTES.md](NOTES.md) has the rules that must always hold, and the finer points that this page leaves
+out. To check a change, run `stet prove --thorough` and then `stet test --thorough --scripts`.
 
 ## Limits
 - A sale counts only once it reaches the ad's shard. Until then, buyers still see the ad.
-- An ad that's sold while waiting for room is still posted.
+- An ad that's sold while waiting for room is still posted. It uses space, and can be found for a
+  minute until the sale takes effect.
 - Renewing a waiting ad doesn't keep it in line.
-- A shard sealed before the cutoff counts as skipped, even when renewed ads are looked up in it.
-- Dead ads in an open shard don't end its period, so on full disks a long period can stop posting
-  for weeks. `--period 90 --capacity 20000 --disk 3000 --reserve 20` posts nothing for 50 days.
 - An offer can't be recalled. One that went out while an older ad's was unanswered may still be
   taken after that ad has been refused. This takes a crash, or a lost or late message.
 - Ads that wait only for a period to open, as when server 1 is down, form no line and keep no order.
 - On a very bad network, a search that takes over a day may have to start again.
+- A shard sealed before the cutoff counts as skipped, even when renewed ads are looked up in it.
+- Dead ads in an open shard don't end its period, so on full disks a long period can stop posting
+  for weeks. `--period 90 --capacity 20000 --disk 3000 --reserve 20` posts nothing for 50 days.
+- A million ads take about a minute and 500 MB of memory, and nothing stops you from asking for more
+  ads or searches than will fit.
+- Retries don't slow down, so with `--lost` or `--late` near 100 a run's time grows with the square
+  of its days. Keep `--days` small there.
 
 ## What's proved
 These hold for any number of servers and shards, through server crashes and any lost, repeated or
@@ -107,7 +208,7 @@ after a crash, or days on a bad network.
 **Disks**
 - No server stores more than its disk, and a new ad never uses the reserve.
 - A shard that's still open to new ads takes one whenever its server has 1 MB free outside the
-  reserve. Likewise for moved ads, which may use the reserve.
+  reserve. The same goes for moved ads, which may use the reserve.
 - An ad is turned away only if there are disks, it has expired, and every shard that it was
   offered to has refused it. No shard holds it then or later. That every such ad is turned away is
   only tested.
@@ -158,22 +259,24 @@ It sees commands, crashes, offers, refusals and lost messages for itself. For wh
 changed, moved or turned away, and when a shard was sealed or dropped, it has the nodes' word.
 
 ## What's only tested
-- That searches finish, and that all the space comes back. On a perfect network, each search has to
-  within a day, however servers crash.
-- That renewed ads and survivors do move. On a perfect network with no crashes, each has to within a
-  day of being due, while a newer shard has room.
-- That on a perfect network with no crashes, no ad is posted while an unexpired one that came over
-  an hour earlier is waiting.
-- That a capacity which no shard comes near brings at most twice the messages of a smaller one.
-- That posting and moving resume once there's room, and that a run goes as it would with no disks
-  until they matter.
-- That `--fresh` changes only the ads shown and the `shard reads` line. Whole runs are compared,
-  event by event, with the same runs without it.
-- Planning. Whole runs, with crashes and lost reports, compare each period's estimate, size and end
-  with the ads that really came. Others, with crashes, compare its hosts with the real writes.
-- The audit. On drawn networks, it has to pass the real nodes, and to catch each change that a front
-  end drops with nothing in its way. It also has to catch servers whose disks are larger or smaller
-  than it was told.
-- The report. Its figures are worked out again from a run's raw log, apart from the counts of
-  messages, which the network's own test checks, and which requests count as shard reads, which the
-  server's tests check. Each exit code has a test.
+The tests try these on many runs, but nothing proves them for every run.
+- Searches finish, and all the space comes back. On a perfect network, each search finishes within a
+  day, however servers crash.
+- Renewed ads and survivors do move. On a perfect network with no crashes, each moves within a day
+  of being due, while a newer shard has room.
+- On a perfect network with no crashes, no ad is posted while an unexpired one that came over an
+  hour earlier is waiting.
+- A capacity that no shard comes near brings at most twice the messages of a smaller one.
+- Posting and moving resume once there's room, and a run goes as it would with no disks until they
+  matter.
+- `--fresh` changes only the ads shown and the `shard reads` line. Whole runs are compared, event by
+  event, with the same runs without it.
+- Periods are planned from what really happened. Whole runs, with crashes and lost reports, compare
+  each period's estimate, size and end with the ads that really came. Others, with crashes, compare
+  its hosts with the real writes.
+- The audit is right. On randomly chosen networks, it has to pass the real nodes, and to catch each
+  change that a front end drops with nothing in its way. It also has to catch servers whose disks
+  are larger or smaller than it was told.
+- The report is right. Its figures are worked out again from a run's raw log, apart from the counts
+  of messages, which the network's own test checks, and which requests count as shard reads, which
+  the server's tests check. Each exit code has a test, and so does the example above.
